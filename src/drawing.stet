@@ -1,0 +1,175 @@
+// Reads a drawing's text, and works out how its marks join up.
+import ./grid { Axis, Heading, Point }
+
+pub type Tile =
+  | blank
+  | gap(Axis)                 // a blank that a strand jumps, on its way under another
+  | stroke(Axis)              // a dash or a bar
+  | crossing(over: Axis)      // a dash or a bar that another strand passes under
+  | corner(Heading, Heading)  // the ways out of it, with the horizontal one first
+
+pub table Fault | message: LogLine {
+  tab           | "a tab has no fixed width, so use spaces"
+  unknown_mark  | "a drawing can only have -, |, + and spaces"
+  bad_corner    | "a + must join one dash to one bar (to cross, leave a gap in the lower strand)"
+  loose_end     | "the strand stops here, and nothing carries it on"
+  empty_gap     | "nothing passes over the gap that begins here"
+  crossed_gaps  | "two gaps cross here, so neither strand is on top"
+}
+
+pub type BadDrawing = empty | fault(Fault, Point)
+
+pub BadDrawing is Shown {
+  fn text(self) -> LogLine {
+    match self {
+      :empty => "there's no drawing"
+      :fault(fault, at) => "{at}: {fault.message}"
+    }
+  }
+}
+
+// A drawing in which every strand is part of a closed loop.
+pub type Drawing { pub readonly rows: List<List<Tile>> }
+
+pub fn read(text: Str) -> Drawing {
+  page = Page.read(text)
+  if page.rows.all(marks => marks.all(mark => mark == :space)) { fail BadDrawing.empty }
+
+  var drawing = Drawing { rows: page.tiles() }
+  for row, marks in page.rows {
+    for column in 0..marks.size { drawing.join_ends(Point { row, column }) }
+  }
+
+  drawing
+}
+
+// The page is blank beyond the text.
+pub fn Drawing.tile(self, at: Point) -> Tile {
+  tiles = @rows.get(at.row) else return :blank
+  tiles.get(at.column) else :blank
+}
+
+// Returns whether the strand that shows on this tile leaves it that way.
+fn Tile.leads(self, heading: Heading) -> Bool {
+  match self {
+    :blank | :gap(_) => false
+    :stroke(axis) | :crossing(axis) => axis == heading.axis
+    :corner(across, along) => heading == across or heading == along
+  }
+}
+
+// Makes sure that the strand on this tile goes on at both ends, directly or across a gap.
+fn Drawing.join_ends(edit self, at: Point) {
+  for heading in Heading.all {
+    if @tile(at).leads(heading) and not @tile(at.step(heading)).leads(heading.reversed()) {
+      @bridge_gap(at, heading)
+    }
+  }
+}
+
+// Marks the tiles of the gap that begins after `end`. A gap is bridged from each of its ends, and
+// the second time changes nothing.
+fn Drawing.bridge_gap(edit self, end: Point, heading: Heading) {
+  far_end = @far_end(end, heading) else fail BadDrawing.fault(:loose_end, end)
+  var at = end.step(heading), passes_under = false
+  while at != far_end {
+    match @tile(at) {
+      :stroke(over) | :crossing(over) => {
+        @rows[at.row][at.column] = :crossing(over)
+        passes_under = true
+      }
+      :gap(axis) => if axis != heading.axis { fail BadDrawing.fault(:crossed_gaps, at) }
+      // Past the end of a line there's no tile to mark, but no other gap can cross there either.
+      :blank => if at.column < @rows[at.row].size { @rows[at.row][at.column] = :gap(heading.axis) }
+      :corner(_, _) => panic("a gap has no corner in it")
+    }
+
+    at = at.step(heading)
+  }
+
+  if not passes_under { fail BadDrawing.fault(:empty_gap, end.step(heading)) }
+}
+
+// Looks straight ahead from a strand's end, past blanks and strands that run across it, for the end
+// that faces it.
+fn Drawing.far_end(self, end: Point, heading: Heading) -> Point? {
+  var at = end.step(heading)
+  while @can_reach(at, heading.axis) {
+    tile = @tile(at)
+    if tile.leads(heading.reversed()) { return at }
+    if tile is :corner(_, _) { return none }
+    at = at.step(heading)
+  }
+
+  none
+}
+
+// A vertical gap may pass lines that are too short to reach its column.
+fn Drawing.can_reach(self, at: Point, axis: Axis) -> Bool {
+  0 <= at.row < @rows.size and (axis == :vertical or 0 <= at.column < @rows[at.row].size)
+}
+
+type Mark = space | dash | bar | plus
+
+// The characters as they were typed.
+type Page { rows: List<List<Mark>> }
+
+fn Page.read(text: Str) -> Page {
+  var rows = List<List<Mark>>()
+  for row, line in text.lines() {
+    var marks = List<Mark>()
+    for character in line.chars {
+      at = Point { row, column: marks.size }
+      marks.push(match character {
+        ' ' => :space
+        '-' => :dash
+        '|' => :bar
+        '+' => :plus
+        '\t' => fail BadDrawing.fault(:tab, at)
+        else => fail BadDrawing.fault(:unknown_mark, at)
+      })
+    }
+
+    rows.push(marks)
+  }
+
+  Page { rows }
+}
+
+fn Page.mark(self, at: Point) -> Mark {
+  marks = @rows.get(at.row) else return :space
+  marks.get(at.column) else :space
+}
+
+// Returns a tile for each mark, with no gaps or crossings yet.
+fn Page.tiles(self) -> List<List<Tile>> {
+  var rows = List<List<Tile>>()
+  for row, marks in @rows {
+    var tiles = List<Tile>()
+    for column in 0..marks.size { tiles.push(@tile(Point { row, column })) }
+    rows.push(tiles)
+  }
+
+  rows
+}
+
+fn Page.tile(self, at: Point) -> Tile {
+  match @mark(at) {
+    :space => :blank
+    :dash => :stroke(:horizontal)
+    :bar => :stroke(:vertical)
+    :plus => @corner(at) else fail BadDrawing.fault(:bad_corner, at)
+  }
+}
+
+// Returns a corner if just one dash and one bar point at this place.
+fn Page.corner(self, at: Point) -> Tile? {
+  :corner(try @only_side(at, :east, :dash), try @only_side(at, :south, :bar))
+}
+
+// Looks that way and the opposite way, and returns the side that has the mark if just one has.
+fn Page.only_side(self, at: Point, side: Heading, mark: Mark) -> Heading? {
+  is_ahead = @mark(at.step(side)) == mark
+  is_behind = @mark(at.step(side.reversed())) == mark
+  if is_ahead == is_behind { none } else if is_ahead { side } else { side.reversed() }
+}

@@ -1,0 +1,113 @@
+import ./grid { Point }
+
+// Draws the tiles, with H or V for the strand on top at a crossing, and a dot in a gap.
+fn tiles_of(lines: [Str]) -> List<Text> {
+  read(lines.join("\n")).rows.map(tiles => tiles.map(symbol).join(""))
+}
+
+fn symbol(tile: Tile) -> Text {
+  match tile {
+    :blank => " "
+    :gap(_) => "."
+    :stroke(axis) => if axis == :horizontal { "-" } else { "|" }
+    :crossing(over) => if over == :horizontal { "H" } else { "V" }
+    :corner(_, _) => "+"
+  }
+}
+
+// The line and the column count from 1, as they do in messages.
+fn expect_fault(lines: [Str], fault: Fault, line: Int, column: Int) {
+  _ = read(lines.join("\n")) catch e {
+    expect e == BadDrawing.fault(fault, Point { row: line - 1, column: column - 1 })
+    return
+  }
+
+  panic("the drawing was accepted")
+}
+
+test "the strand that isn't broken is on top" {
+  expect tiles_of([
+    "+---+",
+    "| +-|-+",
+    "| | | |",
+    "+---+ |",
+    "  |   |",
+    "  +---+",
+  ])
+    == [
+      "+---+",
+      "| +-V-+",
+      "| | | |",
+      "+-H-+ |",
+      "  |   |",
+      "  +---+",
+    ]
+}
+
+test "a gap may have blanks, and pass under several strands" {
+  expect tiles_of([
+    "    +-+",
+    "+-  | | -+",
+    "|   | |  |",
+    "+---| |--+",
+    "    +-+",
+  ])
+    == [
+      "    +-+",
+      "+-..V.V.-+",
+      "|   | |  |",
+      "+---V.V--+",
+      "    +-+",
+    ]
+}
+
+test "a vertical gap may pass an empty line" {
+  expect tiles_of(["  +-+", "  | |", "", "+-----+", "| | | |", "| +-+ |", "+-----+"])[3]
+    == "+-H-H-+"
+}
+
+test "a strand that stops is refused" {
+  expect_fault(["-"], :loose_end, 1, 1)
+  expect_fault(["+--", "|", "+--"], :loose_end, 1, 3)
+  expect_fault(["+---+", "|   |", "| --|", "+---+"], :loose_end, 3, 3)
+}
+
+test "a gap can't pass under a corner" {
+  expect_fault(["+- +-+ -+", "|  | |  |", "|  +-+  |", "+-------+"], :loose_end, 1, 2)
+}
+
+test "a gap needs a strand over it" {
+  expect_fault(["+- -+", "|   |", "+---+"], :empty_gap, 1, 3)
+  expect_fault(["+-+", "| |", "", "| |", "+-+"], :empty_gap, 3, 1)
+}
+
+test "two gaps can't cross" {
+  expect_fault(
+    [
+      "    +---+",
+      "    |   |",
+      "+-------|-+",
+      "|       | |",
+      "| +-   -|-+",
+      "| |     |",
+      "+-+ |   |",
+      "    +---+",
+    ],
+    :crossed_gaps,
+    5,
+    5,
+  )
+}
+
+test "a + is neither a crossing, a fork nor an end" {
+  expect_fault([" |", "-+-", " |"], :bad_corner, 2, 2)
+  expect_fault(["-+-", " |"], :bad_corner, 1, 2)
+  expect_fault(["-+"], :bad_corner, 1, 2)
+}
+
+test "other characters are refused" {
+  expect_fault(["+-+", "|é|", "+-+"], :unknown_mark, 2, 2)
+  expect_fault(["+-+", "|\t|", "+-+"], :tab, 2, 2)
+}
+
+test "a blank page is refused" { expect read(each("", "\n", "  \n ")) fails BadDrawing.empty }
