@@ -1,0 +1,75 @@
+// A crossing code, which is also called a signed Gauss code. It lists the crossings that each loop
+// meets, in order, and has nothing of the drawing's shape.
+
+pub table Level | letter: Str {
+  over          | "O"
+  under         | "U"
+}
+
+pub table Sign | value: Int | symbol: Str {
+  positive     | 1          | "+"
+  negative     | -1         | "-"
+}
+
+// Crossings count from 0 here, and from 1 when they're printed.
+pub data Visit { crossing: Size, level: Level }
+
+// A loop is closed, so its last visit is followed by its first.
+pub type Code { pub readonly loops: List<List<Visit>>, pub readonly signs: List<Sign> }
+  claim is_paired(@loops, @signs.size)
+
+pub spec fn times(loops: [List<Visit>], visit: Visit) -> Int {
+  loops.sum(visits => visits.count_of(visit))
+}
+
+// Each crossing that the loops meet is visited exactly twice, once over and once under.
+pub spec fn is_paired(loops: [List<Visit>], crossing_count: Int) -> Bool {
+  every crossing: Size {
+    times(loops, Visit { crossing, level: :over })
+        == times(loops, Visit { crossing, level: :under })
+      and times(loops, Visit { crossing, level: :over }) <= Int(crossing < crossing_count)
+  }
+}
+
+// Returns none unless the loops visit every crossing that has a sign once over and once under, and
+// visit nothing else.
+pub fn Code.of(take loops: List<List<Visit>>, take signs: List<Sign>) -> Code? {
+  claim if result is some(made) { made.loops == old loops and made.signs == old signs }
+  claim if result is some(made) {
+    every crossing in 0..made.signs.size {
+      times(made.loops, Visit { crossing, level: :over }) == 1
+        and times(made.loops, Visit { crossing, level: :under }) == 1
+    }
+  }
+
+  var seen = Set<Visit>()
+  for index, visits in loops {
+    invariant every each: Visit { times(loops[..index], each) == Int(seen.has(each)) }
+    invariant every each in seen { each.crossing < signs.size }
+
+    for at, visit in visits {
+      invariant every each: Visit {
+        times(loops[..index], each) + visits[..at].count_of(each) == Int(seen.has(each))
+      }
+
+      invariant every each in seen { each.crossing < signs.size }
+
+      if visit.crossing >= signs.size or seen.has(visit) { return none }
+      seen.add(visit)
+    }
+  }
+
+  for crossing in 0..signs.size {
+    if not seen.has(Visit { crossing, level: :over }) { return none }
+    if not seen.has(Visit { crossing, level: :under }) { return none }
+  }
+
+  Code { loops, signs }
+}
+
+// Writes a loop's visits, as in "O1+ U2-".
+pub fn Code.loop_text(self, index: Size) -> Text {
+  @loops[index]
+    .map(visit => "{visit.level.letter}{visit.crossing + 1}{@signs[visit.crossing].symbol}")
+    .join(" ")
+}

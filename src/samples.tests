@@ -1,0 +1,31 @@
+// The drawings that come with the program, and shorthands for tests.
+import ./code { Code }
+import ./drawing
+import ./trace
+
+const unknot_file: [u8] = embed "../drawings/unknot.txt"
+const trefoil_file: [u8] = embed "../drawings/trefoil.txt"
+const twisted_trefoil_file: [u8] = embed "../drawings/twisted-trefoil.txt"
+const figure_eight_file: [u8] = embed "../drawings/figure-eight.txt"
+const hopf_file: [u8] = embed "../drawings/hopf.txt"
+
+pub type Sample = unknot | trefoil | twisted_trefoil | figure_eight | hopf
+
+pub fn Sample.drawn(self) -> Text {
+  match self {
+    :unknot => unknot_file.utf8_lossy()
+    :trefoil => trefoil_file.utf8_lossy()
+    :twisted_trefoil => twisted_trefoil_file.utf8_lossy()
+    :figure_eight => figure_eight_file.utf8_lossy()
+    :hopf => hopf_file.utf8_lossy()
+  }
+}
+
+pub fn Sample.code(self) -> Code { code_of(@drawn()) }
+
+pub fn code_of(text: Str) -> Code { trace.follow_loops(drawing.read(text)).code }
+
+// Writes all of a code on one line, with a slash between loops.
+pub fn written(traced: Code) -> Text {
+  List.filled_by(traced.loops.size, index => traced.loop_text(index)).join(" / ")
+}
