@@ -1,4 +1,5 @@
 import ./drawing
+import ./model { Grid, GridSize }
 import ./samples { Sample, code_of, written }
 
 test "the codes of well-known knots" {
@@ -22,4 +23,44 @@ test "loops and crossings keep their places" {
 
 test "a loop inside another is found" {
   expect code_of("+---+\n|+-+|\n|| ||\n|+-+|\n+---+").loops.size == 2
+}
+
+test "the code is the model's, however wide the gaps are" (size: GridSize, seed: u64) {
+  diagram = Grid.random(size, seed)
+  for (spacing, padding) in [(2, 0), (3, 0), (4, 1), (6, 2)] {
+    expect written(code_of(diagram.drawn(spacing, padding))) == diagram.written()
+  }
+}
+
+// Whatever the reader lets through has to be safe to follow.
+test "one wrong character is refused, or leaves closed loops" (size: GridSize, seed: u64, at: u16) {
+  var text = copy Grid.random(size, seed).drawn().bytes
+  index = Int(at) % text.size
+  for typo in " -|+\n".bytes {
+    text[index] = typo
+    picture = drawing.read(text.utf8_lossy()) catch _ { continue }
+    expect covers_every_crossing(picture)
+  }
+}
+
+fn covers_every_crossing(picture: Drawing) -> Bool {
+  crossings = picture.rows.sum(tiles => tiles.count(tile => tile is :crossing(_)))
+  follow_loops(picture).code.loops.sum(visits => visits.size) == 2 * crossings
+}
+
+test "every page of three by three characters is refused, or has one loop" {
+  var accepted = 0
+  for number in 0..1 << 18 {
+    var text = ""
+    for cell in 0..9 {
+      text.push(" -|+"[(number >> (2 * cell)) & 3])
+      if cell % 3 == 2 { text.push('\n') }
+    }
+
+    picture = drawing.read(text) catch _ { continue }
+    expect follow_loops(picture).code.loops.size == 1
+    accepted += 1
+  }
+
+  expect accepted == 1
 }

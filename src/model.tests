@@ -1,0 +1,142 @@
+// Random drawings, and a slow and obvious account of what they hold. This calls none of the
+// program's code.
+import random
+
+pub type GridSize = Int where 2 <= it <= 9
+
+// A grid diagram, in which every knot and link can be drawn. Each row and each column has two
+// corners, which a straight strand joins.
+pub data Grid {
+  columns: List<(Int, Int)>,       // where each row's corners are
+  dashes_on_top: Set<(Int, Int)>,  // the (row, column) places where a bar would go underneath
+}
+
+pub fn Grid.random(size: Int, seed: u64) -> Grid {
+  var rng = random.new(seed)
+  var first = List.filled_by(size, i => Int(i)), second = List.filled_by(size, i => Int(i))
+  rng.shuffle(edit first)
+  while first.any(row => first[row] == second[row]) { rng.shuffle(edit second) }
+
+  var dashes_on_top = Set<(Int, Int)>()
+  for row in 0..size {
+    for column in 0..size {
+      if rng.below(2) == 0 { dashes_on_top.add((row, column)) }
+    }
+  }
+
+  Grid { columns: List.filled_by(size, row => (first[row], second[row])), dashes_on_top }
+}
+
+fn Grid.has_corner(self, row: Int, column: Int) -> Bool {
+  @columns[row].0 == column or @columns[row].1 == column
+}
+
+// Returns the rows that have a column's corners.
+fn Grid.rows(self, column: Int) -> (Int, Int) {
+  rows = List.filled_by(@columns.size, i => Int(i)).filter(row => @has_corner(row, column))
+  (rows[0], rows[1])
+}
+
+fn is_between(n: Int, ends: (Int, Int)) -> Bool { min(ends.0, ends.1) < n < max(ends.0, ends.1) }
+
+fn Grid.has_crossing(self, row: Int, column: Int) -> Bool {
+  is_between(column, @columns[row]) and is_between(row, @rows(column))
+}
+
+// Draws the strands `spacing` characters apart, with `padding` blanks on each side of a crossing.
+pub fn Grid.drawn(self, spacing: Int = 2, padding: Int = 0) -> Text {
+  size = @columns.size
+  var page = List.filled(size * spacing, List.filled(size * spacing, u8(' ')))
+  for line in 0..size {
+    (left, right) = @columns[line]
+    for x in min(left, right) * spacing..max(left, right) * spacing {
+      page[line * spacing][x] = '-'
+    }
+
+    (top, bottom) = @rows(line)
+    for y in top * spacing..bottom * spacing { page[y][line * spacing] = '|' }
+  }
+
+  for row in 0..size {
+    for column in 0..size {
+      (y, x) = (row * spacing, column * spacing)
+      if @has_corner(row, column) { page[y][x] = '+' }
+      if not @has_crossing(row, column) { continue }
+
+      is_dash = @dashes_on_top.has((row, column))
+      for offset in -padding..=padding {
+        if is_dash { page[y + offset][x] = ' ' } else { page[y][x + offset] = ' ' }
+      }
+
+      page[y][x] = if is_dash { '-' } else { '|' }
+    }
+  }
+
+  page.map(line => line.trim_end().utf8_lossy()).join("\n")
+}
+
+// One strand's way through a crossing. `east` and `north` give its direction.
+pub data Pass { place: (Int, Int), is_over: Bool, east: Int, north: Int }
+
+// Returns the passes of each loop, which starts from the left end of its top row.
+pub fn Grid.loops(self) -> List<List<Pass>> {
+  var loops = List<List<Pass>>(), done = Set<Int>()
+  for top, ends in @columns {
+    var passes = List<Pass>(), row = Int(top), column = min(ends.0, ends.1)
+    if done.has(row) { continue }
+
+    while not done.has(row) {
+      done.add(row)
+      goal = (@columns[row].0 + @columns[row].1 - column)
+      east = (goal - column).sign()
+      while column != goal {
+        column += east
+        is_over = @dashes_on_top.has((row, column))
+        if @has_crossing(row, column) {
+          passes.push(Pass { place: (row, column), is_over, east, north: 0 })
+        }
+      }
+
+      next_row = @rows(column).0 + @rows(column).1 - row
+      north = (row - next_row).sign()
+      while row != next_row {
+        row -= north
+        is_over = not @dashes_on_top.has((row, column))
+        if @has_crossing(row, column) {
+          passes.push(Pass { place: (row, column), is_over, east: 0, north })
+        }
+      }
+    }
+
+    loops.push(passes)
+  }
+
+  loops
+}
+
+// The cross product of the upper strand's direction and the lower one's.
+fn sign_at(loops: [List<Pass>], place: (Int, Int)) -> Int {
+  here = loops.flat_map(passes => passes.filter(pass => pass.place == place))
+  (over, under) = if here[0].is_over { (here[0], here[1]) } else { (here[1], here[0]) }
+  over.east * under.north - over.north * under.east
+}
+
+// The code on one line, with a slash between loops.
+pub fn Grid.written(self) -> Text {
+  loops = @loops()
+  var met = List<(Int, Int)>(), parts = List<Text>()
+  for passes in loops {
+    var words = List<Text>()
+    for pass in passes {
+      met.push_unique(pass.place)
+      number = met.find(pass.place) else panic("it was just added")
+      letter = if pass.is_over { "O" } else { "U" }
+      symbol = if sign_at(loops, pass.place) > 0 { "+" } else { "-" }
+      words.push("{letter}{number + 1}{symbol}")
+    }
+
+    parts.push(words.join(" "))
+  }
+
+  parts.join(" / ")
+}
