@@ -28,6 +28,8 @@ test "show describes a link" with scenarios {
       "Code:",
       "  loop 1: U1- O2-",
       "  loop 2: O1- U2-",
+      "Linking numbers:",
+      "  loops 1 and 2: -1",
     ])
   })
 }
@@ -41,6 +43,13 @@ test "show reads a plain loop from standard input" with scenarios {
       "Code:",
       "  loop 1: no crossings",
     ])
+  })
+}
+
+test "show doesn't list each pair of loops that don't cross" with scenarios {
+  with_samples(() => {
+    shown = run_command("show -", input: Sample.hopf.drawn() + Sample.unknot.drawn()).stdout
+    expect shown.contains("Linking numbers:\n  loops 1 and 2: -1\n  loops that don't cross: 0\n")
   })
 }
 

@@ -140,3 +140,18 @@ pub fn Grid.written(self) -> Text {
 
   parts.join(" / ")
 }
+
+// For each pair of loops that cross, the two loops and half the sum of the signs between them.
+pub fn Grid.linking_numbers(self) -> List<(Int, Int, Int)> {
+  loops = @loops()
+  var found = List<(Int, Int, Int)>()
+  for first in 0..loops.size {
+    for second in first + 1..loops.size {
+      shared = loops[first].filter(pass => loops[second].any(other => other.place == pass.place))
+      total = shared.sum(pass => sign_at(loops, pass.place))
+      if not shared.is_empty() { found.push((first, second, total / 2)) }
+    }
+  }
+
+  found
+}

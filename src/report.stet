@@ -1,5 +1,6 @@
 // The text that each command prints.
 import ./code { Code }
+import ./linking
 import ./trace { Tracing }
 
 pub fn describe(tracing: Tracing) -> Text {
@@ -11,7 +12,7 @@ pub fn describe(tracing: Tracing) -> Text {
     report.add("  crossing {index + 1}: {tracing.code.signs[index].name}, at {at}\n")
   }
 
-  report + code_section("Code", tracing.code)
+  report + code_section("Code", tracing.code) + linking_section(tracing.code)
 }
 
 fn code_section(title: Str, traced: Code) -> Text {
@@ -21,5 +22,20 @@ fn code_section(title: Str, traced: Code) -> Text {
     section.add("  loop {index + 1}: {listed}\n")
   }
 
+  section
+}
+
+// A single loop has nothing to wind around, so a knot gets no such section.
+fn linking_section(traced: Code) -> Text {
+  loop_count = traced.loops.size
+  if loop_count == 1 { return "" }
+
+  pairs = linking.numbers(traced)
+  var section = "Linking numbers:\n"
+  for pair in pairs {
+    section.add("  loops {pair.first + 1} and {pair.second + 1}: {pair.number}\n")
+  }
+
+  if pairs.size < loop_count * (loop_count - 1) / 2 { section.add("  loops that don't cross: 0\n") }
   section
 }

@@ -8,8 +8,9 @@ const trefoil_file: [u8] = embed "../drawings/trefoil.txt"
 const twisted_trefoil_file: [u8] = embed "../drawings/twisted-trefoil.txt"
 const figure_eight_file: [u8] = embed "../drawings/figure-eight.txt"
 const hopf_file: [u8] = embed "../drawings/hopf.txt"
+const borromean_file: [u8] = embed "../drawings/borromean.txt"
 
-pub type Sample = unknot | trefoil | twisted_trefoil | figure_eight | hopf
+pub type Sample = unknot | trefoil | twisted_trefoil | figure_eight | hopf | borromean
 
 pub fn Sample.drawn(self) -> Text {
   match self {
@@ -18,6 +19,7 @@ pub fn Sample.drawn(self) -> Text {
     :twisted_trefoil => twisted_trefoil_file.utf8_lossy()
     :figure_eight => figure_eight_file.utf8_lossy()
     :hopf => hopf_file.utf8_lossy()
+    :borromean => borromean_file.utf8_lossy()
   }
 }
 
