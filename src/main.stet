@@ -11,7 +11,7 @@ import ./trace { Tracing }
 data Options { command: Command }
 
 type Command =
-  | show(file: cli.FileOrDash)  // print a drawing's crossings, code and linking numbers
+  | show(file: cli.FileOrDash)  // print a drawing's crossings, code, linking numbers and colorings
 
 Options is cli.Cli { command as "COMMAND" }
 

@@ -30,6 +30,7 @@ test "show describes a link" with scenarios {
       "  loop 2: O1- U2-",
       "Linking numbers:",
       "  loops 1 and 2: -1",
+      "Three-colorings: 3",
     ])
   })
 }
@@ -42,6 +43,7 @@ test "show reads a plain loop from standard input" with scenarios {
       "Crossings: 0",
       "Code:",
       "  loop 1: no crossings",
+      "Three-colorings: 3",
     ])
   })
 }

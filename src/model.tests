@@ -155,3 +155,47 @@ pub fn Grid.linking_numbers(self) -> List<(Int, Int, Int)> {
 
   found
 }
+
+// Colors the strand after each pass in every possible way, and counts those that obey the rule.
+pub fn Grid.colorings(self) -> Int {
+  var total = 1, passes = List<Pass>(), previous = List<Int>()
+  for each_loop in @loops() {
+    if each_loop.is_empty() { total *= 3 }
+    first = passes.size
+    for at, pass in each_loop {
+      passes.push(pass)
+      previous.push(first + (at - 1).floor_mod(each_loop.size))
+    }
+  }
+
+  partners = passes.map(pass => {
+    passes.find_where(other => other.place == pass.place and other != pass) else panic("no partner")
+  })
+
+  var colors = List<Int>()
+  total * completions(passes, previous, partners, edit colors)
+}
+
+fn completions(passes: [Pass], previous: [Int], partners: [Int], edit colors: List<Int>) -> Int {
+  for at, after in colors {
+    before = colors.get(previous[at]) else continue
+    if passes[at].is_over {
+      if before != after { return 0 }
+    } else if colors.get(partners[at]) is some(over) {
+      all_match = before == after and after == over
+      all_differ = before != after and after != over and over != before
+      if not (all_match or all_differ) { return 0 }
+    }
+  }
+
+  if colors.size == passes.size { return 1 }
+
+  var total = 0
+  for color in 0..3 {
+    colors.push(color)
+    total += completions(passes, previous, partners, edit colors)
+    _ = colors.pop()
+  }
+
+  total
+}

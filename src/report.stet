@@ -1,5 +1,6 @@
 // The text that each command prints.
 import ./code { Code }
+import ./coloring
 import ./linking
 import ./trace { Tracing }
 
@@ -12,8 +13,12 @@ pub fn describe(tracing: Tracing) -> Text {
     report.add("  crossing {index + 1}: {tracing.code.signs[index].name}, at {at}\n")
   }
 
-  report + code_section("Code", tracing.code) + linking_section(tracing.code)
+  report.add(code_section("Code", tracing.code))
+  report.add(linking_section(tracing.code))
+  report + coloring_line(tracing.code)
 }
+
+fn coloring_line(traced: Code) -> Text { "Three-colorings: {coloring.count(traced).decimal()}\n" }
 
 fn code_section(title: Str, traced: Code) -> Text {
   var section = "{title}:\n"
