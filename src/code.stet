@@ -67,6 +67,38 @@ pub fn Code.of(take loops: List<List<Visit>>, take signs: List<Sign>) -> Code? {
   Code { loops, signs }
 }
 
+// Removes every twist, which is a crossing that a loop visits twice in a row, including those that
+// only appear once others are gone. The crossings that are left keep their numbers.
+pub fn Code.remove_twists(edit self) {
+  for index in 0..@loops.size { @loops[index] = @untwisted_loop(index) }
+}
+
+fn Code.untwisted_loop(self, index: Size) -> List<Visit> {
+  var kept = List<Visit>()
+  for visit in @loops[index] {
+    if kept.last() is some(last) and last.crossing == visit.crossing {
+      _ = kept.pop()
+    } else {
+      kept.push(visit)
+    }
+  }
+
+  // The loop may have started inside a twist, whose visits are then at the two ends.
+  var start: Size = 0, end = kept.size
+  while end - start >= 2 and kept[start].crossing == kept[end - 1].crossing {
+    start += 1
+    end -= 1
+  }
+
+  copy kept[start..end]
+}
+
+// Returns the crossings that have been removed, in order.
+pub fn Code.removed_crossings(self) -> List<Size> {
+  visited = Set.of(@loops.flat_map(visits => visits.map(visit => visit.crossing)))
+  List.filled_by(@signs.size, crossing => Size(crossing)).filter(each => not visited.has(each))
+}
+
 // Writes a loop's visits, as in "O1+ U2-".
 pub fn Code.loop_text(self, index: Size) -> Text {
   @loops[index]

@@ -12,6 +12,7 @@ data Options { command: Command }
 
 type Command =
   | show(file: cli.FileOrDash)  // print a drawing's crossings, code, linking numbers and colorings
+  | simplify(file: cli.FileOrDash)  // remove simple twists, and print the code that's left
 
 Options is cli.Cli { command as "COMMAND" }
 
@@ -38,6 +39,7 @@ fn load(file: cli.FileOrDash) -> Tracing {
 fn run(command: Command) {
   output = match command {
     :show(file) => report.describe(load(file))
+    :simplify(file) => report.simplify(load(file).code)
   }
 
   io.with_stdout(add => add(output)) catch e {

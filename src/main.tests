@@ -55,6 +55,21 @@ test "show doesn't list each pair of loops that don't cross" with scenarios {
   })
 }
 
+test "simplify removes a twist, and keeps the other crossings' numbers" with scenarios {
+  with_samples(() => {
+    expect run_command("show twisted_trefoil").stdout
+      .contains("  loop 1: O1+ U2+ O3+ U1+ O4- U4- O2+ U3+\nThree-colorings: 9\n")
+    expect run_command("simplify twisted_trefoil") == printed([
+      "Twists removed: 1",
+      "  crossing 4",
+      "Crossings left: 3",
+      "Code:",
+      "  loop 1: O1+ U2+ O3+ U1+ O2+ U3+",
+      "Three-colorings: 9",
+    ])
+  })
+}
+
 test "a bad drawing exits with 1, and says where it's wrong" with scenarios {
   with_samples(() => {
     write_file("open", "+--\n|\n+--\n")

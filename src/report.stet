@@ -18,6 +18,17 @@ pub fn describe(tracing: Tracing) -> Text {
   report + coloring_line(tracing.code)
 }
 
+// The count is worked out again from the shorter code, and isn't carried over.
+pub fn simplify(take traced: Code) -> Text {
+  traced.remove_twists()
+  removed = traced.removed_crossings()
+  var report = "Twists removed: {removed.size}\n"
+  for crossing in removed { report.add("  crossing {crossing + 1}\n") }
+
+  report.add("Crossings left: {traced.signs.size - removed.size}\n")
+  report + code_section("Code", traced) + coloring_line(traced)
+}
+
 fn coloring_line(traced: Code) -> Text { "Three-colorings: {coloring.count(traced).decimal()}\n" }
 
 fn code_section(title: Str, traced: Code) -> Text {
