@@ -2,6 +2,7 @@
 import cli
 import io
 import system
+import ./compare { Invariants }
 import ./drawing
 import ./report
 import ./trace { Tracing }
@@ -13,6 +14,7 @@ data Options { command: Command }
 type Command =
   | show(file: cli.FileOrDash)  // print a drawing's crossings, code, linking numbers and colorings
   | simplify(file: cli.FileOrDash)  // remove simple twists, and print the code that's left
+  | compare(first: cli.FileOrDash, second: cli.FileOrDash)  // try to tell two drawings apart
 
 Options is cli.Cli { command as "COMMAND" }
 
@@ -40,6 +42,13 @@ fn run(command: Command) {
   output = match command {
     :show(file) => report.describe(load(file))
     :simplify(file) => report.simplify(load(file).code)
+    :compare(first, second) => {
+      if first.file() is none and second.file() is none {
+        fail Failure { exit_code: bad_request, message: "only one drawing can be standard input" }
+      }
+
+      report.comparison(Invariants.of(load(first).code), Invariants.of(load(second).code))
+    }
   }
 
   io.with_stdout(add => add(output)) catch e {

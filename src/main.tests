@@ -70,11 +70,39 @@ test "simplify removes a twist, and keeps the other crossings' numbers" with sce
   })
 }
 
+test "compare says which counts prove two drawings different" with scenarios {
+  with_samples(() => {
+    expect run_command("compare trefoil -", input: Sample.unknot.drawn()) == printed([
+      "Loops: 1 versus 1",
+      "Three-colorings: 9 versus 3",
+      "Different: the coloring counts prove that neither can be deformed into the other.",
+    ])
+    expect run_command("compare hopf borromean") == printed([
+      "Loops: 2 versus 3",
+      "Three-colorings: 3 versus 3",
+      "Linking numbers, without signs or zeros: 1 versus none",
+      "Different: the loop counts and linking numbers prove that neither can be deformed into "
+        + "the other.",
+    ])
+  })
+}
+
+test "compare never says that two drawings are the same" with scenarios {
+  with_samples(() => {
+    expect run_command("compare unknot " + each("figure_eight", "unknot")) == printed([
+      "Loops: 1 versus 1",
+      "Three-colorings: 3 versus 3",
+      "Inconclusive: these counts match, but different knots can share them.",
+    ])
+  })
+}
+
 test "a bad drawing exits with 1, and says where it's wrong" with scenarios {
   with_samples(() => {
     write_file("open", "+--\n|\n+--\n")
     expect run_command("show open")
       == refused(1, "open: line 1, column 3: the strand stops here, and nothing carries it on")
+    expect run_command("compare trefoil open") == run_command("show open")
     write_file("binary", [u8(' '), 0xff])
     expect run_command("show binary")
       == refused(1, "binary: line 1, column 2: a drawing can only have -, |, + and spaces")
@@ -85,6 +113,7 @@ test "a bad drawing exits with 1, and says where it's wrong" with scenarios {
 test "a missing file or a wrong command line exits with 2" with scenarios {
   with_samples(() => {
     expect run_command("show absent") == refused(2, "absent: no such file or folder")
+    expect run_command("compare - -") == refused(2, "only one drawing can be standard input")
     expect run_command("show").exit_code == 2
     expect run_command("untie hopf").exit_code == 2
   })

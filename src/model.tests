@@ -199,3 +199,17 @@ fn completions(passes: [Pass], previous: [Int], partners: [Int], edit colors: Li
 
   total
 }
+
+// Returns another drawing of the same link. If bars are always on top, moving the top row to the
+// bottom or the left column to the right doesn't change it (Cromwell's moves).
+pub fn Grid.shifted(self, rows: Int, columns: Int) -> Grid {
+  require @dashes_on_top.is_empty()
+
+  size = @columns.size
+  moved = List.filled_by(size, row => {
+    (first, second) = @columns[(row + rows) % size]
+    ((first + columns) % size, (second + columns) % size)
+  })
+
+  Grid { columns: moved, dashes_on_top: Set() }
+}

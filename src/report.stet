@@ -1,6 +1,7 @@
 // The text that each command prints.
 import ./code { Code }
 import ./coloring
+import ./compare { Invariants, Property, Verdict }
 import ./linking
 import ./trace { Tracing }
 
@@ -54,4 +55,36 @@ fn linking_section(traced: Code) -> Text {
 
   if pairs.size < loop_count * (loop_count - 1) / 2 { section.add("  loops that don't cross: 0\n") }
   section
+}
+
+pub fn comparison(first: Invariants, second: Invariants) -> Text {
+  var report = "Loops: {first.loop_count} versus {second.loop_count}\n"
+  report.add("Three-colorings: {first.colorings.decimal()} versus {second.colorings.decimal()}\n")
+  if first.loop_count > 1 or second.loop_count > 1 {
+    report.add("Linking numbers, without signs or zeros: ")
+    report.add("{windings_text(first)} versus {windings_text(second)}\n")
+  }
+
+  report + verdict_line(compare.judge(first, second))
+}
+
+fn windings_text(invariants: Invariants) -> Text {
+  if invariants.windings.is_empty() { return "none" }
+  invariants.windings.map(number => "{number}").join(" ")
+}
+
+fn verdict_line(verdict: Verdict) -> Text {
+  match verdict {
+    :different(reasons) => {
+      listed = reasons.map(reason => plural(reason)).join(" and ")
+      "Different: the {listed} prove that neither can be deformed into the other.\n"
+    }
+    :inconclusive => "Inconclusive: these counts match, but different knots can share them.\n"
+  }
+}
+
+table plural(property: Property) -> Str {
+  :loop_count => "loop counts"
+  :colorings  => "coloring counts"
+  :windings   => "linking numbers"
 }

@@ -1,0 +1,42 @@
+// Tells two knots or links apart, where their invariants allow it.
+import ./code { Code }
+import ./coloring
+import ./linking
+
+// What stays the same however a link is drawn. Nothing may go in here that depends on the number of
+// crossings, the order of the loops or the way that each was followed.
+pub data Invariants {
+  loop_count: Size,
+  colorings: coloring.Count,
+  windings: List<Int>,  // the linking numbers that aren't 0, without their signs and in order
+}
+
+pub fn Invariants.of(traced: Code) -> Invariants {
+  windings = linking.numbers(traced).map(pair => pair.number.abs()).filter(number => number != 0)
+  Invariants {
+    loop_count: traced.loops.size,
+    colorings: coloring.count(traced),
+    windings: windings.sorted(),
+  }
+}
+
+pub type Property = loop_count | colorings | windings
+
+// There's no case for "the same", since different knots can share all of these invariants.
+pub type Verdict = different(List<Property>) | inconclusive
+
+pub fn judge(first: Invariants, second: Invariants) -> Verdict {
+  claim (result is :inconclusive) == (first == second)
+  claim if result is :different(reasons) {
+    reasons.has(:loop_count) == (first.loop_count != second.loop_count)
+      and reasons.has(:colorings) == (first.colorings != second.colorings)
+      and reasons.has(:windings) == (first.windings != second.windings)
+  }
+
+  var reasons = List<Property>()
+  if first.loop_count != second.loop_count { reasons.push(:loop_count) }
+  if first.colorings != second.colorings { reasons.push(:colorings) }
+  if first.windings != second.windings { reasons.push(:windings) }
+
+  if reasons.is_empty() { :inconclusive } else { :different(reasons) }
+}
