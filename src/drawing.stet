@@ -158,13 +158,19 @@ fn Page.tile(self, at: Point) -> Tile {
     :space => :blank
     :dash => :stroke(:horizontal)
     :bar => :stroke(:vertical)
-    :plus => @corner(at) else fail BadDrawing.fault(:bad_corner, at)
+    :plus => @marked_corner(at) else fail BadDrawing.fault(:bad_corner, at)
   }
 }
 
-// Returns a corner if just one dash and one bar point at this place.
-fn Page.corner(self, at: Point) -> Tile? {
-  :corner(try @only_side(at, :east, :dash), try @only_side(at, :south, :bar))
+fn Page.marked_corner(self, at: Point) -> Tile? {
+  :corner(try @way_out(at, :east, :dash, :bar), try @way_out(at, :south, :bar, :dash))
+}
+
+// A strand leaves a + by a stroke that points at it. If there's none, it goes straight under a
+// stroke that runs past the +.
+fn Page.way_out(self, at: Point, side: Heading, stroke: Mark, passing: Mark) -> Heading? {
+  has_stroke = @mark(at.step(side)) == stroke or @mark(at.step(side.reversed())) == stroke
+  @only_side(at, side, if has_stroke { stroke } else { passing })
 }
 
 // Looks that way and the opposite way, and returns the side that has the mark if just one has.

@@ -66,6 +66,17 @@ test "a vertical gap may pass an empty line" {
     == "+-H-H-+"
 }
 
+test "a strand may go under another straight after a corner" {
+  expect tiles_of(["+---+", "| +---+", "| | | |", "+-|-+ |", "  +---+"])
+    == ["+---+", "| +-H-+", "| | | |", "+-V-+ |", "  +---+"]
+  expect tiles_of([" +-+", "+| |+", "|| ||", "+| |+", " +-+"])
+    == [" +-+", "+V.V+", "|| ||", "+V.V+", " +-+"]
+}
+
+test "a corner with a strand on each side doesn't say which it goes under" {
+  expect_fault(["|+|", "|||"], :bad_corner, 1, 2)
+}
+
 test "a strand that stops is refused" {
   expect_fault(["-"], :loose_end, 1, 1)
   expect_fault(["+--", "|", "+--"], :loose_end, 1, 3)
