@@ -36,8 +36,8 @@ pub fn read(text: Str) -> Drawing {
   if page.rows.all(marks => marks.all(mark => mark == :space)) { fail BadDrawing.empty }
 
   var drawing = Drawing { rows: page.tiles() }
-  for row, marks in page.rows {
-    for column in 0..marks.size { drawing.join_ends(Point { row, column }) }
+  for row in 0..drawing.rows.size {
+    for column in 0..drawing.rows[row].size { drawing.join_ends(Point { row, column }) }
   }
 
   drawing
@@ -146,7 +146,9 @@ fn Page.tiles(self) -> List<List<Tile>> {
   var rows = List<List<Tile>>()
   for row, marks in @rows {
     var tiles = List<Tile>()
-    for column in 0..marks.size { tiles.push(@tile(Point { row, column })) }
+
+    // A corner may be just past the end of its line.
+    for column in 0..=marks.size { tiles.push(@tile(Point { row, column })) }
     rows.push(tiles)
   }
 
@@ -155,11 +157,23 @@ fn Page.tiles(self) -> List<List<Tile>> {
 
 fn Page.tile(self, at: Point) -> Tile {
   match @mark(at) {
-    :space => :blank
-    :dash => :stroke(:horizontal)
-    :bar => :stroke(:vertical)
+    :space => @meeting_of_ends(at) else :blank
+    :dash => @bend(at) else :stroke(:horizontal)
+    :bar => @bend(at) else :stroke(:vertical)
     :plus => @marked_corner(at) else fail BadDrawing.fault(:bad_corner, at)
   }
+}
+
+// Returns a corner if just one dash and one bar point at this place.
+fn Page.meeting_of_ends(self, at: Point) -> Tile? {
+  :corner(try @only_side(at, :east, :dash), try @only_side(at, :south, :bar))
+}
+
+// A dash or a bar is itself a corner only if nothing else touches it. In a tight weave, the stroke
+// on top of a crossing can also have just one dash and one bar that point at it.
+fn Page.bend(self, at: Point) -> Tile? {
+  corner = try @meeting_of_ends(at)
+  if Heading.all.count(side => @mark(at.step(side)) == :space) == 2 { corner } else { none }
 }
 
 fn Page.marked_corner(self, at: Point) -> Tile? {

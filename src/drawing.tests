@@ -2,7 +2,7 @@ import ./grid { Point }
 
 // Draws the tiles, with H or V for the strand on top at a crossing, and a dot in a gap.
 fn tiles_of(lines: [Str]) -> List<Text> {
-  read(lines.join("\n")).rows.map(tiles => tiles.map(symbol).join(""))
+  read(lines.join("\n")).rows.map(tiles => Text(tiles.map(symbol).join("").trim_end()))
 }
 
 fn symbol(tile: Tile) -> Text {
@@ -75,6 +75,25 @@ test "a strand may go under another straight after a corner" {
 
 test "a corner with a strand on each side doesn't say which it goes under" {
   expect_fault(["|+|", "|||"], :bad_corner, 1, 2)
+}
+
+test "a corner needs no +" {
+  expect tiles_of([" --", "|  |", " -- "]) == ["+--+", "|  |", "+--+"]
+  expect tiles_of(["----", "|  |", "----"]) == ["+--+", "|  |", "+--+"]
+  expect tiles_of(["|--|", "|  |", "|--|"]) == ["+--+", "|  |", "+--+"]
+}
+
+test "a crossing in a tight weave isn't taken for a corner" {
+  weave = [
+    " +-++-+",
+    " | || |",
+    "+--||--+",
+    "|| || ||",
+    "+------+",
+    " | || |",
+    " +-++-+",
+  ]
+  expect tiles_of(weave)[2] == "+H-VV-H+"
 }
 
 test "a strand that stops is refused" {

@@ -62,5 +62,17 @@ test "every page of three by three characters is refused, or has one loop" {
     accepted += 1
   }
 
-  expect accepted == 1
+  // These are the square with each corner in any of four styles, and the four places for a box
+  // whose corners touch, such as |-| above |-|.
+  expect accepted == 4.pow(4) + 4
+}
+
+test "corners can be drawn in any style" (size: GridSize, seed: u64) {
+  diagram = Grid.random(size, seed)
+  for corner in ["-", "|", " "] {
+    for (spacing, padding) in [(2, 0), (4, 1)] {
+      lines = diagram.drawn(spacing, padding).replace("+", corner).lines()
+      expect written(code_of(lines.map(line => line.trim_end()).join("\n"))) == diagram.written()
+    }
+  }
 }
