@@ -114,20 +114,27 @@ type Mark = space | dash | bar | plus
 // The characters as they were typed.
 type Page { rows: List<List<Mark>> }
 
+const byte_order_mark = "\u{feff}"
+
 fn Page.read(text: Str) -> Page {
   var rows = List<List<Mark>>()
-  for row, line in text.lines() {
-    var marks = List<Mark>()
+  for row, line in text.trim_prefix(byte_order_mark).lines() {
+    var marks = List<Mark>(), is_in_margin = true
     for character in line.chars {
       at = Point { row, column: marks.size }
+
+      // Mail programs put > before a quoted line, and swap spaces for ones that don't break.
       marks.push(match character {
-        ' ' => :space
+        ' ' | '\u{a0}' => :space
+        '>' if is_in_margin => :space
         '-' => :dash
         '|' => :bar
         '+' => :plus
         '\t' => fail BadDrawing.fault(:tab, at)
         else => fail BadDrawing.fault(:unknown_mark, at)
       })
+
+      if marks[at.column] != :space { is_in_margin = false }
     }
 
     rows.push(marks)

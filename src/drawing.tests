@@ -96,6 +96,12 @@ test "a crossing in a tight weave isn't taken for a corner" {
   expect tiles_of(weave)[2] == "+H-VV-H+"
 }
 
+test "a drawing survives being mailed and quoted" {
+  expect tiles_of(["\u{feff}> > +-+\r", "> > |\u{a0}|\r", "> > +-+\r", ">"])
+    == ["    +-+", "    | |", "    +-+", ""]
+  expect_fault(["+->-+", "|   |", "+---+"], :unknown_mark, 1, 3)
+}
+
 test "a strand that stops is refused" {
   expect_fault(["-"], :loose_end, 1, 1)
   expect_fault(["+--", "|", "+--"], :loose_end, 1, 3)
