@@ -1,5 +1,6 @@
 // A crossing code, which is also called a signed Gauss code. It lists the crossings that each loop
 // meets, in order, and has nothing of the drawing's shape.
+part twist_proofs
 
 pub table Level | letter: Str {
   over          | "O"
@@ -70,15 +71,64 @@ pub fn Code.of(take loops: List<List<Visit>>, take signs: List<Sign>) -> Code? {
 // Removes every twist, which is a crossing that a loop visits twice in a row, including those that
 // only appear once others are gone. The crossings that are left keep their numbers.
 pub fn Code.remove_twists(edit self) {
-  for index in 0..@loops.size { @loops[index] = @untwisted_loop(index) }
+  claim every visits in @loops { has_no_twist(visits) }
+  claim @loops.size == (old @loops).size and @signs == old @signs
+  claim every index, visits in old @loops {
+    if has_no_twist(visits) { @loops[index] == visits }
+  }
+
+  spec before = @loops
+  for index in 0..@loops.size {
+    invariant is_paired(@loops, @signs.size) and @loops.size == before.size
+    invariant every done in 0..index { has_no_twist(@loops[done]) }
+    invariant every other, visits in before {
+      if other >= index or has_no_twist(visits) { @loops[other] == visits }
+    }
+
+    @loops[index] = @untwisted_loop(index)
+  }
+}
+
+// The visit at this position and the one after it are to the same crossing.
+pub spec fn is_twist(visits: [Visit], at: Int) -> Bool {
+  visits.size >= 2
+    and 0 <= at < visits.size
+    and visits[at].crossing == visits[next_position(visits, at)].crossing
+}
+
+pub spec fn next_position(visits: [Visit], at: Int) -> Int {
+  if at == visits.size - 1 { 0 } else { at + 1 }
+}
+
+pub spec fn has_no_twist(visits: [Visit]) -> Bool {
+  every at in 0..visits.size { not is_twist(visits, at) }
 }
 
 fn Code.untwisted_loop(self, index: Size) -> List<Visit> {
+  proved require index < @loops.size
+  claim is_equivalent(@loops, @signs.size, index, result)
+  claim has_no_twist(result)
+  claim if has_no_twist(@loops[index]) { result == @loops[index] }
+
+  visits = @loops[index]
   var kept = List<Visit>()
-  for visit in @loops[index] {
+  prove @loops.with_item_at(index, kept + visits[0..]) == @loops
+  for at, visit in visits {
+    invariant is_equivalent(@loops, @signs.size, index, kept + visits[at..])
+    invariant every i in 1..kept.size { kept[i - 1].crossing != kept[i].crossing }
+    invariant if has_no_twist(visits) { kept == visits[..at] }
+
     if kept.last() is some(last) and last.crossing == visit.crossing {
+      prove not has_no_twist(visits) by {
+        prove if has_no_twist(visits) { is_twist(visits, at - 1) }
+      }
+
+      proof removal_is_safe(@loops, @signs.size, index, kept + visits[at..], kept.size - 1)
+      prove without_twist(kept + visits[at..], kept.size - 1)
+        == kept[..kept.size - 1] + visits[at + 1..]
       _ = kept.pop()
     } else {
+      prove kept + [visit] + visits[at + 1..] == kept + visits[at..]
       kept.push(visit)
     }
   }
@@ -86,6 +136,13 @@ fn Code.untwisted_loop(self, index: Size) -> List<Visit> {
   // The loop may have started inside a twist, whose visits are then at the two ends.
   var start: Size = 0, end = kept.size
   while end - start >= 2 and kept[start].crossing == kept[end - 1].crossing {
+    invariant start <= end <= kept.size
+    invariant is_equivalent(@loops, @signs.size, index, kept[start..end])
+    invariant if has_no_twist(visits) { start == 0 and end == kept.size }
+
+    prove is_twist(kept[start..end], end - start - 1)
+    proof removal_is_safe(@loops, @signs.size, index, kept[start..end], end - start - 1)
+    prove without_twist(kept[start..end], end - start - 1) == kept[start + 1..end - 1]
     start += 1
     end -= 1
   }

@@ -1,0 +1,83 @@
+// Why a twist can be removed from a code. None of this runs.
+part of code
+
+spec fn without_twist(visits: [Visit], at: Int) -> [Visit] {
+  require is_twist(visits, at)
+
+  if at == visits.size - 1 { visits[1..at] } else { visits[..at] + visits[at + 2..] }
+}
+
+// These visits can stand in for the loop at this index.
+spec fn is_equivalent(
+  loops: [List<Visit>],
+  crossing_count: Int,
+  index: Int,
+  visits: [Visit],
+) -> Bool {
+  0 <= index < loops.size and is_paired(loops.with_item_at(index, visits), crossing_count)
+}
+
+proof fn removal_is_safe(
+  loops: [List<Visit>],
+  crossing_count: Int,
+  index: Int,
+  visits: [Visit],
+  at: Int,
+) {
+  require is_equivalent(loops, crossing_count, index, visits), is_twist(visits, at)
+  claim is_equivalent(loops, crossing_count, index, without_twist(visits, at))
+
+  before = loops.with_item_at(index, visits)
+  after = loops.with_item_at(index, without_twist(visits, at))
+  prove after == before.with_item_at(index, without_twist(before[index], at))
+  removal_drops_one_crossing(before, crossing_count, index, at)
+}
+
+// A twist's two visits are the only ones to its crossing, so just that crossing goes.
+proof fn removal_drops_one_crossing(
+  loops: [List<Visit>],
+  crossing_count: Int,
+  index: Int,
+  at: Int,
+) {
+  require is_paired(loops, crossing_count), 0 <= index < loops.size, is_twist(loops[index], at)
+  claim every visit: Visit {
+    times(loops.with_item_at(index, without_twist(loops[index], at)), visit)
+      == if visit.crossing == loops[index][at].crossing { 0 } else { times(loops, visit) }
+  }
+
+  claim loops[index][at].level != loops[index][next_position(loops[index], at)].level
+  claim loops[index][at].crossing < crossing_count
+
+  visits = loops[index]
+  first = visits[at]
+  second = visits[next_position(visits, at)]
+  after = loops.with_item_at(index, without_twist(visits, at))
+  prove every visit: Visit {
+    times(after, visit) == times(loops, visit) - Int(visit == first) - Int(visit == second)
+      and times(after, visit) >= 0
+  } by {
+    twist_has_two_visits(visits, at, visit)
+    sum_with(loops, index, without_twist(visits, at), each => each.count_of(visit))
+  }
+
+  over = Visit { crossing: first.crossing, level: :over }
+  under = Visit { crossing: first.crossing, level: :under }
+  prove times(loops, over) == times(loops, under) and times(loops, over) <= 1
+  prove times(after, over) >= 0 and times(after, under) >= 0
+  prove first == over and second == under or first == under and second == over
+}
+
+proof fn twist_has_two_visits(visits: [Visit], at: Int, visit: Visit) {
+  require is_twist(visits, at)
+  claim visits.count_of(visit)
+    == without_twist(visits, at).count_of(visit)
+      + Int(visit == visits[at])
+      + Int(visit == visits[next_position(visits, at)])
+
+  if at == visits.size - 1 {
+    prove visits == [visits[0]] + visits[1..at] + [visits[at]]
+  } else {
+    prove visits == visits[..at] + [visits[at]] + [visits[at + 1]] + visits[at + 2..]
+  }
+}
