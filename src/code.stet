@@ -1,6 +1,6 @@
 // A crossing code, which is also called a signed Gauss code. It lists the crossings that each loop
 // meets, in order, and has nothing of the drawing's shape.
-part twist_proofs
+part coloring_rule, twist_proofs, coloring_proofs
 
 pub table Level | letter: Str {
   over          | "O"
@@ -71,6 +71,7 @@ pub fn Code.of(take loops: List<List<Visit>>, take signs: List<Sign>) -> Code? {
 // Removes every twist, which is a crossing that a loop visits twice in a row, including those that
 // only appear once others are gone. The crossings that are left keep their numbers.
 pub fn Code.remove_twists(edit self) {
+  claim coloring_count(@loops, @signs.size) == coloring_count(old @loops, @signs.size)
   claim every visits in @loops { has_no_twist(visits) }
   claim @loops.size == (old @loops).size and @signs == old @signs
   claim every index, visits in old @loops {
@@ -80,6 +81,7 @@ pub fn Code.remove_twists(edit self) {
   spec before = @loops
   for index in 0..@loops.size {
     invariant is_paired(@loops, @signs.size) and @loops.size == before.size
+    invariant coloring_count(@loops, @signs.size) == coloring_count(before, @signs.size)
     invariant every done in 0..index { has_no_twist(@loops[done]) }
     invariant every other, visits in before {
       if other >= index or has_no_twist(visits) { @loops[other] == visits }

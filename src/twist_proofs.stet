@@ -14,7 +14,10 @@ spec fn is_equivalent(
   index: Int,
   visits: [Visit],
 ) -> Bool {
-  0 <= index < loops.size and is_paired(loops.with_item_at(index, visits), crossing_count)
+  0 <= index < loops.size
+    and is_paired(loops.with_item_at(index, visits), crossing_count)
+    and coloring_count(loops.with_item_at(index, visits), crossing_count)
+      == coloring_count(loops, crossing_count)
 }
 
 proof fn removal_is_safe(
@@ -31,6 +34,7 @@ proof fn removal_is_safe(
   after = loops.with_item_at(index, without_twist(visits, at))
   prove after == before.with_item_at(index, without_twist(before[index], at))
   removal_drops_one_crossing(before, crossing_count, index, at)
+  removal_keeps_count(before, crossing_count, index, at)
 }
 
 // A twist's two visits are the only ones to its crossing, so just that crossing goes.
