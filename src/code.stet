@@ -24,7 +24,7 @@ pub spec fn times(loops: [List<Visit>], visit: Visit) -> Int {
 }
 
 // Each crossing that the loops meet is visited exactly twice, once over and once under.
-pub spec fn is_paired(loops: [List<Visit>], crossing_count: Int) -> Bool {
+pub spec fn is_paired(loops: [List<Visit>], crossing_count: Size) -> Bool {
   every crossing: Size {
     times(loops, Visit { crossing, level: :over })
         == times(loops, Visit { crossing, level: :under })

@@ -9,11 +9,11 @@ spec fn untwisted_at(loops: [List<Visit>], index: Int, at: Int) -> [List<Visit>]
   loops.with_item_at(index, without_twist(loops[index], at))
 }
 
-spec fn can_untwist(loops: [List<Visit>], crossing_count: Int, index: Int, at: Int) -> Bool {
+spec fn can_untwist(loops: [List<Visit>], crossing_count: Size, index: Int, at: Int) -> Bool {
   is_paired(loops, crossing_count) and 0 <= index < loops.size and is_twist(loops[index], at)
 }
 
-proof fn removal_keeps_count(loops: [List<Visit>], crossing_count: Int, index: Int, at: Int) {
+proof fn removal_keeps_count(loops: [List<Visit>], crossing_count: Size, index: Int, at: Int) {
   require can_untwist(loops, crossing_count, index, at)
   claim coloring_count(untwisted_at(loops, index, at), crossing_count)
     == coloring_count(loops, crossing_count)
@@ -26,7 +26,7 @@ proof fn removal_keeps_count(loops: [List<Visit>], crossing_count: Int, index: I
 // The two codes have as many colorings, once the twist's crossing is among the open positions.
 proof fn same_ways_once_open(
   loops: [List<Visit>],
-  crossing_count: Int,
+  crossing_count: Size,
   index: Int,
   at: Int,
   choice: [Color],
@@ -51,7 +51,7 @@ proof fn same_ways_once_open(
 // Adds up the ways for each color at one more position.
 spec fn ways_varying(
   loops: [List<Visit>],
-  crossing_count: Int,
+  crossing_count: Size,
   choice: [Color],
   open: Int,
   position: Int,
@@ -66,7 +66,7 @@ spec fn ways_varying(
 // Two positions can be varied in either order.
 proof fn varying_commutes(
   loops: [List<Visit>],
-  crossing_count: Int,
+  crossing_count: Size,
   choice: [Color],
   open: Int,
   position: Int,
@@ -99,7 +99,7 @@ proof fn varying_commutes(
 
 proof fn same_ways_before_open(
   loops: [List<Visit>],
-  crossing_count: Int,
+  crossing_count: Size,
   index: Int,
   at: Int,
   choice: [Color],
@@ -140,7 +140,7 @@ spec fn entering(visits: [Visit], at: Int, choice: [Color], start: Color) -> Col
 // shorter code needs red there. They agree about everything else.
 proof fn one_color_fits(
   loops: [List<Visit>],
-  crossing_count: Int,
+  crossing_count: Size,
   index: Int,
   at: Int,
   choice: [Color],

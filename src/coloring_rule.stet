@@ -44,19 +44,17 @@ pub spec fn closes(visits: [Visit], choice: [Color], start: Color) -> Bool {
 
 // Each loop comes back to the color that it started with. A crossing that has been removed has no
 // arc on top, so only red counts for it, or each coloring would be counted three times.
-pub spec fn is_coloring(loops: [List<Visit>], crossing_count: Int, choice: [Color]) -> Bool {
+pub spec fn is_coloring(loops: [List<Visit>], crossing_count: Size, choice: [Color]) -> Bool {
   (every index, visits in loops {
     closes(visits, choice, chosen(choice, crossing_count + index))
   })
-    and every crossing: Size {
-      if crossing < crossing_count and times(loops, Visit { crossing, level: :over }) == 0 {
-        chosen(choice, crossing) == :red
-      }
+    and every crossing in 0..crossing_count {
+      if times(loops, Visit { crossing, level: :over }) == 0 { chosen(choice, crossing) == :red }
     }
 }
 
 // Counts the colorings among all the ways to change the first `open` colors of a choice.
-pub spec fn ways(loops: [List<Visit>], crossing_count: Int, choice: [Color], open: Int) -> Int {
+pub spec fn ways(loops: [List<Visit>], crossing_count: Size, choice: [Color], open: Int) -> Int {
   decreases open
 
   if not 0 < open <= choice.size { return Int(is_coloring(loops, crossing_count, choice)) }
@@ -65,7 +63,7 @@ pub spec fn ways(loops: [List<Visit>], crossing_count: Int, choice: [Color], ope
     + ways(loops, crossing_count, choice.with_item_at(open - 1, :blue), open - 1)
 }
 
-pub spec fn coloring_count(loops: [List<Visit>], crossing_count: Int) -> Int {
+pub spec fn coloring_count(loops: [List<Visit>], crossing_count: Size) -> Int {
   choice = range_list(0, crossing_count + loops.size).map(_ => Color.red)
   ways(loops, crossing_count, choice, choice.size)
 }

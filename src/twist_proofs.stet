@@ -10,7 +10,7 @@ spec fn without_twist(visits: [Visit], at: Int) -> [Visit] {
 // These visits can stand in for the loop at this index.
 spec fn is_equivalent(
   loops: [List<Visit>],
-  crossing_count: Int,
+  crossing_count: Size,
   index: Int,
   visits: [Visit],
 ) -> Bool {
@@ -22,7 +22,7 @@ spec fn is_equivalent(
 
 proof fn removal_is_safe(
   loops: [List<Visit>],
-  crossing_count: Int,
+  crossing_count: Size,
   index: Int,
   visits: [Visit],
   at: Int,
@@ -40,7 +40,7 @@ proof fn removal_is_safe(
 // A twist's two visits are the only ones to its crossing, so just that crossing goes.
 proof fn removal_drops_one_crossing(
   loops: [List<Visit>],
-  crossing_count: Int,
+  crossing_count: Size,
   index: Int,
   at: Int,
 ) {
