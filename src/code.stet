@@ -53,8 +53,6 @@ pub fn Code.of(take loops: List<List<Visit>>, take signs: List<Sign>) -> Code? {
         times(loops[..index], each) + visits[..at].count_of(each) == Int(seen.has(each))
       }
 
-      invariant every each in seen { each.crossing < signs.size }
-
       if visit.crossing >= signs.size or seen.has(visit) { return none }
       seen.add(visit)
     }
@@ -78,17 +76,7 @@ pub fn Code.remove_twists(edit self) {
     if has_no_twist(visits) { @loops[index] == visits }
   }
 
-  spec before = @loops
-  for index in 0..@loops.size {
-    invariant is_paired(@loops, @signs.size) and @loops.size == before.size
-    invariant coloring_count(@loops, @signs.size) == coloring_count(before, @signs.size)
-    invariant every done in 0..index { has_no_twist(@loops[done]) }
-    invariant every other, visits in before {
-      if other >= index or has_no_twist(visits) { @loops[other] == visits }
-    }
-
-    @loops[index] = @untwisted_loop(index)
-  }
+  for index in 0..@loops.size { @loops[index] = @untwisted_loop(index) }
 }
 
 // The visit at this position and the one after it are to the same crossing.
@@ -121,10 +109,7 @@ fn Code.untwisted_loop(self, index: Size) -> List<Visit> {
     invariant if has_no_twist(visits) { kept == visits[..at] }
 
     if kept.last() is some(last) and last.crossing == visit.crossing {
-      prove not has_no_twist(visits) by {
-        prove if has_no_twist(visits) { is_twist(visits, at - 1) }
-      }
-
+      // The last visit kept and this one are a twist of the loop as it now stands.
       proof removal_is_safe(@loops, @signs.size, index, kept + visits[at..], kept.size - 1)
       prove without_twist(kept + visits[at..], kept.size - 1)
         == kept[..kept.size - 1] + visits[at + 1..]
@@ -138,11 +123,10 @@ fn Code.untwisted_loop(self, index: Size) -> List<Visit> {
   // The loop may have started inside a twist, whose visits are then at the two ends.
   var start: Size = 0, end = kept.size
   while end - start >= 2 and kept[start].crossing == kept[end - 1].crossing {
-    invariant start <= end <= kept.size
+    // What's left is always a loop that can stand in for the original.
     invariant is_equivalent(@loops, @signs.size, index, kept[start..end])
     invariant if has_no_twist(visits) { start == 0 and end == kept.size }
 
-    prove is_twist(kept[start..end], end - start - 1)
     proof removal_is_safe(@loops, @signs.size, index, kept[start..end], end - start - 1)
     prove without_twist(kept[start..end], end - start - 1) == kept[start + 1..end - 1]
     start += 1

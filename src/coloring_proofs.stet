@@ -63,40 +63,6 @@ spec fn ways_varying(
     + ways(loops, crossing_count, choice.with_item_at(position, :blue), open)
 }
 
-// Two positions can be varied in either order.
-proof fn varying_commutes(
-  loops: [List<Visit>],
-  crossing_count: Size,
-  choice: [Color],
-  open: Int,
-  position: Int,
-) {
-  require 0 < open <= position < choice.size
-  claim ways_varying(loops, crossing_count, choice, open, position)
-    == ways_varying(loops, crossing_count, choice.with_item_at(open - 1, :red), open - 1, position)
-      + ways_varying(
-        loops,
-        crossing_count,
-        choice.with_item_at(open - 1, :green),
-        open - 1,
-        position,
-      )
-      + ways_varying(
-        loops,
-        crossing_count,
-        choice.with_item_at(open - 1, :blue),
-        open - 1,
-        position,
-      )
-
-  prove every a: Color {
-    every b: Color {
-      choice.with_item_at(position, a).with_item_at(open - 1, b)
-        == choice.with_item_at(open - 1, b).with_item_at(position, a)
-    }
-  }
-}
-
 proof fn same_ways_before_open(
   loops: [List<Visit>],
   crossing_count: Size,
@@ -121,10 +87,7 @@ proof fn same_ways_before_open(
     one_color_fits(loops, crossing_count, index, at, choice, :green)
     one_color_fits(loops, crossing_count, index, at, choice, :blue)
   } else {
-    crossing = loops[index][at].crossing
     last = open - 1
-    varying_commutes(loops, crossing_count, choice, open, crossing)
-    varying_commutes(untwisted_at(loops, index, at), crossing_count, choice, open, crossing)
     same_ways_before_open(loops, crossing_count, index, at, choice.with_item_at(last, :red), last)
     same_ways_before_open(loops, crossing_count, index, at, choice.with_item_at(last, :green), last)
     same_ways_before_open(loops, crossing_count, index, at, choice.with_item_at(last, :blue), last)
@@ -169,15 +132,10 @@ proof fn one_color_fits(
       == closes(visits, plain, chosen(plain, crossing_count + other))
   } by {
     carried_ignores(visits, choice, twist, color, chosen(choice, crossing_count + other))
-    carried_ignores(visits, choice, twist, :red, chosen(choice, crossing_count + other))
   }
 
-  prove avoids(shorter[index], twist)
   twist_closes(loops[index], at, choice, color, start)
-  carried_ignores(shorter[index], choice, twist, :red, start)
-  prove times(shorter, Visit { crossing: twist, level: :over }) == 0
   prove times(loops, Visit { crossing: twist, level: :over }) == 1
-  prove every other, visits in loops { other == index or visits == shorter[other] }
 }
 
 spec fn avoids(visits: [Visit], crossing: Int) -> Bool {
@@ -189,12 +147,10 @@ proof fn unvisited_is_avoided(loops: [List<Visit>], crossing: Size, index: Int) 
   require times(loops, Visit { crossing, level: :over }) == 0
   require times(loops, Visit { crossing, level: :under }) == 0
   claim avoids(loops[index], crossing)
-
-  prove loops[index].count_of(Visit { crossing, level: :over }) == 0
-  prove loops[index].count_of(Visit { crossing, level: :under }) == 0
 }
 
-// The same, for the loop that has the twist.
+// The loop that has the twist closes just when the twist has the entering color, and the loop
+// closes without it.
 proof fn twist_closes(visits: [Visit], at: Int, choice: [Color], color: Color, start: Color) {
   require is_twist(visits, at), visits[at].crossing < choice.size
   require visits[at].level != visits[next_position(visits, at)].level
@@ -208,7 +164,6 @@ proof fn twist_closes(visits: [Visit], at: Int, choice: [Color], color: Color, s
   if at == visits.size - 1 {
     inside = visits[1..at]
     entered = past(visits[0], tried, start)
-    prove visits[..at] == [visits[0]] + inside
     carried_joins([visits[0]], inside, tried, start)
     prove carried([visits[0]], tried, start) == entered
     carried_ignores(inside, choice, twist, color, entered)
@@ -217,24 +172,15 @@ proof fn twist_closes(visits: [Visit], at: Int, choice: [Color], color: Color, s
   } else {
     before = visits[..at]
     after = visits[at + 2..]
-    prove avoids(before, twist) by {
-      prove every i in 0..at { (before + after)[i] == before[i] }
-    }
-
-    prove avoids(after, twist) by {
-      prove every i in 0..after.size { (before + after)[at + i] == after[i] }
-    }
 
     entered = carried(before, choice, start)
-    left = past(visits[at + 1], tried, past(visits[at], tried, entered))
-    carried_ignores(before, choice, twist, color, start)
     prove carried(visits[..at + 1], tried, start) == past(visits[at], tried, entered)
-    prove carried(visits[..at + 2], tried, start) == left
-    prove left == if entered == some(color) { entered } else { none }
-    prove visits == visits[..at + 2] + after
+
+    // Over and then under, or under and then over, only the twist's own color gets through.
+    prove past(visits[at + 1], tried, past(visits[at], tried, entered))
+      == if entered == some(color) { entered } else { none }
     carried_joins(visits[..at + 2], after, tried, start)
     carried_joins(before, after, choice, start)
-    carried_ignores(after, choice, twist, color, left)
     carried_stays_none(after, choice)
   }
 }

@@ -31,8 +31,6 @@ proof fn removal_is_safe(
   claim is_equivalent(loops, crossing_count, index, without_twist(visits, at))
 
   before = loops.with_item_at(index, visits)
-  after = loops.with_item_at(index, without_twist(visits, at))
-  prove after == before.with_item_at(index, without_twist(before[index], at))
   removal_drops_one_crossing(before, crossing_count, index, at)
   removal_keeps_count(before, crossing_count, index, at)
 }
@@ -60,28 +58,5 @@ proof fn removal_drops_one_crossing(
   prove every visit: Visit {
     times(after, visit) == times(loops, visit) - Int(visit == first) - Int(visit == second)
       and times(after, visit) >= 0
-  } by {
-    twist_has_two_visits(visits, at, visit)
-    sum_with(loops, index, without_twist(visits, at), each => each.count_of(visit))
-  }
-
-  over = Visit { crossing: first.crossing, level: :over }
-  under = Visit { crossing: first.crossing, level: :under }
-  prove times(loops, over) == times(loops, under) and times(loops, over) <= 1
-  prove times(after, over) >= 0 and times(after, under) >= 0
-  prove first == over and second == under or first == under and second == over
-}
-
-proof fn twist_has_two_visits(visits: [Visit], at: Int, visit: Visit) {
-  require is_twist(visits, at)
-  claim visits.count_of(visit)
-    == without_twist(visits, at).count_of(visit)
-      + Int(visit == visits[at])
-      + Int(visit == visits[next_position(visits, at)])
-
-  if at == visits.size - 1 {
-    prove visits == [visits[0]] + visits[1..at] + [visits[at]]
-  } else {
-    prove visits == visits[..at] + [visits[at]] + [visits[at + 1]] + visits[at + 2..]
   }
 }
