@@ -18,3 +18,14 @@
 4. Matching counts are never presented as proof that two knots are the same.
 5. The signs, linking numbers and coloring count are exactly those of the drawing, however large.
 6. A broken drawing is refused, with the place that's wrong, and never read as some other knot.
+
+## Other rules
+- Only the first fault in a drawing is reported. Stray characters come first, then bad corners, and
+  then loose ends and bad gaps, each in reading order. Columns count characters, from 1.
+- Crossings are numbered in the order they're first met, and keep their numbers when twists are
+  removed.
+- A dash or a bar that touches just one dash at its side and one bar above or below is a corner, even
+  if it could have been read as part of a crossing.
+- A strand may go under another straight after a `+`, unless strands run past both sides of the `+`.
+- CR LF line ends, a byte-order mark and no-break spaces are accepted.
+- Only one of the drawings that `compare` reads can be standard input.
