@@ -1,4 +1,6 @@
+import random
 import ./model { Grid }
+import ./plat { Move, Plat, mirrored, turned }
 import ./samples { Sample, code_of }
 
 fn judged(first: Str, second: Str) -> Verdict {
@@ -34,4 +36,40 @@ test "two drawings of one link are never called different" (
 ) {
   diagram = Grid { ..Grid.random(size, seed), dashes_on_top: Set() }
   expect judged(diagram.drawn(), diagram.shifted(rows, columns).drawn()) == :inconclusive
+}
+
+test "a Reidemeister move never makes a link different" (seed: u64) {
+  var rng = random.new(seed)
+  start = Plat.random(edit rng)
+  for move in Move.all {
+    (before, after) = start.around(move, edit rng)
+    expect code_of(after.drawn()).signs.size == after.steps.size
+    expect judged(before.drawn(), after.drawn()) == :inconclusive
+  }
+}
+
+// This shows that the test above could fail. The two crossings are the second move's, but for which
+// strand is on top at one of them.
+test "passing one strand through another often makes a link different" {
+  var rng = random.new(1), reasons = List<Property>()
+  for _ in 0..40 {
+    before = Plat.random(edit rng)
+    after = before.inserted(before.steps.size / 2, [:swap(1, true), :swap(1, true)])
+    if judged(before.drawn(), after.drawn()) is :different(found) { reasons.extend(found) }
+  }
+
+  expect reasons.has(:colorings) and reasons.has(:windings) and not reasons.has(:loop_count)
+}
+
+// Turning a page changes the order of its loops, where each starts and which way it's followed.
+test "a turned or mirrored drawing is never called different" (size: LargeSize, seed: u64) {
+  var rng = random.new(seed)
+  for original in [Grid.random(size, seed).drawn(), Plat.random(edit rng).drawn()] {
+    var page = copy original
+    for _ in 0..4 {
+      page = turned(page)
+      expect judged(original, page) == :inconclusive
+      expect judged(original, mirrored(page)) == :inconclusive
+    }
+  }
 }
