@@ -43,6 +43,13 @@ fn Grid.has_crossing(self, row: Int, column: Int) -> Bool {
   is_between(column, @columns[row]) and is_between(row, @rows(column))
 }
 
+// Returns the diagram with the other strand on top at this place.
+pub fn Grid.switched(self, row: Int, column: Int) -> Grid {
+  var other = copy self
+  if not other.dashes_on_top.swap_remove((row, column)) { other.dashes_on_top.add((row, column)) }
+  other
+}
+
 // Draws the strands `spacing` characters apart, with `padding` blanks on each side of a crossing.
 pub fn Grid.drawn(self, spacing: Int = 2, padding: Int = 0) -> Text {
   size = @columns.size

@@ -48,6 +48,76 @@ fn covers_every_crossing(picture: Drawing) -> Bool {
   follow_loops(picture).code.loops.sum(visits => visits.size) == 2 * crossings
 }
 
+type SmallSize = Int where 2 <= it <= 6
+
+table Layout | spacing: Int | padding: Int {
+  tight      | 2            | 0
+  loose      | 3            | 0
+  padded     | 4            | 1
+}
+
+table Corners | mark: Str {
+  plus        | "+"
+  dash        | "-"
+  bar         | "|"
+  blank       | " "
+}
+
+// Swapping the stroke on top of a crossing makes a correct drawing with that crossing switched,
+// which no reader could refuse. No other typo may change the code.
+test "a character that's changed, added or dropped never gives some other knot" (
+  size: SmallSize,
+  seed: u64,
+  layout: Layout,
+  corners: Corners,
+) {
+  set_time_limit(120s)
+  diagram = Grid.random(size, seed)
+  page = diagram.drawn(layout.spacing, layout.padding).replace("+", corners.mark)
+  for at in 0..page.size {
+    place = place_of(page, at)
+    for typo in ["", " ", "-", "|", "+", "\n"] {
+      for rest in [page[at..], page[at + 1..]] {
+        found = written(code_of("{page[..at]}{typo}{rest}")) catch _ { continue }
+        if found == diagram.written() { continue }
+
+        expect place.row % layout.spacing == 0 and place.column % layout.spacing == 0
+        expect found
+          == diagram.switched(place.row / layout.spacing, place.column / layout.spacing).written()
+      }
+    }
+  }
+}
+
+// A stray stroke can turn the end of a gap beside it into a corner, which leaves the far end loose.
+test "a wrong character is reported no further off than the far end of a gap beside it" (
+  size: SmallSize,
+  seed: u64,
+  layout: Layout,
+) {
+  set_time_limit(120s)
+  page = Grid.random(size, seed).drawn(layout.spacing, layout.padding)
+  gap_length = 2 * layout.padding + 2
+  for at in 0..page.size {
+    if page[at] == '\n' { continue }
+
+    typed = place_of(page, at)
+    for typo in [" ", "-", "|", "+"] {
+      _ = drawing.read("{page[..at]}{typo}{page[at + 1..]}") catch e {
+        :fault(_, place) = e else panic("the page isn't blank")
+        distance = (place.row - typed.row).abs() + (place.column - typed.column).abs()
+        expect distance <= 1 + gap_length
+        continue
+      }
+    }
+  }
+}
+
+fn place_of(page: Str, at: Size) -> Point {
+  line_start = page[..at].find_last('\n').map(end => end + 1) else 0
+  Point { row: page[..at].count("\n"), column: at - line_start }
+}
+
 test "every page of three by three characters is refused, or has one loop" {
   var accepted = 0
   for number in 0..1 << 18 {
