@@ -72,6 +72,7 @@ pub fn Code.remove_twists(edit self) {
   claim coloring_count(@loops, @signs.size) == coloring_count(old @loops, @signs.size)
   claim every visits in @loops { has_no_twist(visits) }
   claim @loops.size == (old @loops).size and @signs == old @signs
+  claim every index, visits in old @loops { untwists_to(visits, @loops[index]) }
   claim every index, visits in old @loops {
     if has_no_twist(visits) { @loops[index] == visits }
   }
@@ -92,6 +93,21 @@ pub spec fn next_position(visits: [Visit], at: Int) -> Int {
 
 pub spec fn has_no_twist(visits: [Visit]) -> Bool {
   every at in 0..visits.size { not is_twist(visits, at) }
+}
+
+pub spec fn without_twist(visits: [Visit], at: Int) -> [Visit] {
+  require is_twist(visits, at)
+
+  if at == visits.size - 1 { visits[1..at] } else { visits[..at] + visits[at + 2..] }
+}
+
+// Taking out one twist at a time, and doing nothing else, leads from the first loop to the second.
+pub spec fn untwists_to(before: [Visit], after: [Visit]) -> Bool {
+  decreases before.size
+
+  before == after or any at in 0..before.size {
+    is_twist(before, at) and untwists_to(without_twist(before, at), after)
+  }
 }
 
 fn Code.untwisted_loop(self, index: Size) -> List<Visit> {
@@ -138,8 +154,19 @@ fn Code.untwisted_loop(self, index: Size) -> List<Visit> {
 
 // Returns the crossings that have been removed, in order.
 pub fn Code.removed_crossings(self) -> List<Size> {
+  claim every crossing: Size {
+    result.has(crossing)
+      == (crossing < @signs.size and every visits in @loops { avoids(visits, crossing) })
+  }
+
+  claim every at in 1..result.size { result[at - 1] < result[at] }
+
   visited = Set.of(@loops.flat_map(visits => visits.map(visit => visit.crossing)))
   List.filled_by(@signs.size, crossing => Size(crossing)).filter(each => not visited.has(each))
+}
+
+pub spec fn avoids(visits: [Visit], crossing: Int) -> Bool {
+  every visit in visits { visit.crossing != crossing }
 }
 
 // Writes a loop's visits, as in "O1+ U2-".

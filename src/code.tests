@@ -36,6 +36,13 @@ test "a crossing that ends one loop and starts the next isn't a twist" {
   expect untwisted([[over(0), under(1)], [over(1), under(0)]]) == "O1+ U2+ / O2+ U1+"
 }
 
+test "a figure-eight with a curl keeps its own crossings, though a plain loop has its count" {
+  eight = [over(0), under(1), over(2), under(0), over(3), under(2), over(1), under(3)]
+  at = each(0..=8)
+  expect untwisted([eight[..at] + [under(4), over(4)] + eight[at..]])
+    == "O1+ U2+ O3+ U1+ O4+ U3+ O2+ U4+"
+}
+
 // Removes one twist at a time, and starts again after each.
 fn slowly_untwisted(visits: [Visit]) -> List<Visit> {
   for at, visit in visits {

@@ -138,10 +138,6 @@ proof fn one_color_fits(
   prove times(loops, Visit { crossing: twist, level: :over }) == 1
 }
 
-spec fn avoids(visits: [Visit], crossing: Int) -> Bool {
-  every visit in visits { visit.crossing != crossing }
-}
-
 proof fn unvisited_is_avoided(loops: [List<Visit>], crossing: Size, index: Int) {
   require 0 <= index < loops.size
   require times(loops, Visit { crossing, level: :over }) == 0

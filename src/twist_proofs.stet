@@ -1,12 +1,6 @@
 // Why a twist can be removed from a code. None of this runs.
 part of code
 
-spec fn without_twist(visits: [Visit], at: Int) -> [Visit] {
-  require is_twist(visits, at)
-
-  if at == visits.size - 1 { visits[1..at] } else { visits[..at] + visits[at + 2..] }
-}
-
 // These visits can stand in for the loop at this index.
 spec fn is_equivalent(
   loops: [List<Visit>],
@@ -15,6 +9,7 @@ spec fn is_equivalent(
   visits: [Visit],
 ) -> Bool {
   0 <= index < loops.size
+    and untwists_to(loops[index], visits)
     and is_paired(loops.with_item_at(index, visits), crossing_count)
     and coloring_count(loops.with_item_at(index, visits), crossing_count)
       == coloring_count(loops, crossing_count)
@@ -33,6 +28,25 @@ proof fn removal_is_safe(
   before = loops.with_item_at(index, visits)
   removal_drops_one_crossing(before, crossing_count, index, at)
   removal_keeps_count(before, crossing_count, index, at)
+  untwists_further(loops[index], visits, at)
+}
+
+proof fn untwists_further(before: [Visit], after: [Visit], at: Int) {
+  require untwists_to(before, after), is_twist(after, at)
+  claim untwists_to(before, without_twist(after, at))
+  decreases before.size
+
+  if before == after {
+    prove untwists_to(without_twist(before, at), without_twist(after, at))
+  } else {
+    prove every first in 0..before.size {
+      if is_twist(before, first) and untwists_to(without_twist(before, first), after) {
+        untwists_to(without_twist(before, first), without_twist(after, at))
+      }
+    } by {
+      untwists_further(without_twist(before, first), after, at)
+    }
+  }
 }
 
 // A twist's two visits are the only ones to its crossing, so just that crossing goes.
