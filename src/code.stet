@@ -1,6 +1,6 @@
 // A crossing code, which is also called a signed Gauss code. It lists the crossings that each loop
 // meets, in order, and has nothing of the drawing's shape.
-part coloring_rule, twist_proofs, coloring_proofs
+part coloring_rule, pairing_proofs, twist_proofs, coloring_proofs
 
 pub table Level | letter: Str {
   over          | "O"
@@ -30,6 +30,10 @@ pub spec fn is_paired(loops: [List<Visit>], crossing_count: Size) -> Bool {
         == times(loops, Visit { crossing, level: :under })
       and times(loops, Visit { crossing, level: :over }) <= Int(crossing < crossing_count)
   }
+}
+
+pub spec fn meets(visits: [Visit], crossing: Int, level: Level) -> Bool {
+  any visit in visits { visit.crossing == crossing and visit.level == level }
 }
 
 // Returns none unless the loops visit every crossing that has a sign once over and once under, and

@@ -1,3 +1,6 @@
+import sim
+import tasks
+import ./code { Visit }
 import ./model { Grid, GridSize }
 import ./samples { Sample, code_of }
 
@@ -19,4 +22,14 @@ test "Solomon's knot winds twice" {
 test "the linking numbers are the model's" (size: GridSize, seed: u64) {
   diagram = Grid.random(size, seed)
   expect listed(code_of(diagram.drawn())) == diagram.linking_numbers()
+}
+
+test "loops that cross just once can't be drawn, and get no number" {
+  loops: List<List<Visit>> = [
+    [Visit { crossing: 0, level: :over }],
+    [Visit { crossing: 0, level: :under }],
+  ]
+  impossible = Code.of(loops, [:positive]) else panic("the test's code isn't paired")
+  sim.allow_panics(1)
+  expect tasks.isolated(() => numbers(impossible)) fails _
 }

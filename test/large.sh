@@ -26,7 +26,7 @@ expect_line '  loop 1: no crossings'
 expect_line 'Three-colorings: 3'
 
 # The same strands, joined the other way. This torus knot has 9 colorings, as 3 divides 99,999.
-widen 99999 > torus <<'END'
+cat > two_strands <<'END'
 +--,-------,--+
 |  ,       ,  |
 +--,---+ +-,--+
@@ -37,12 +37,20 @@ widen 99999 > torus <<'END'
 |  ,       ,  |
 +--,-------,--+
 END
+widen 99999 < two_strands > torus
 "$PROGRAM" show torus > out
 expect_line 'Loops: 1'
 expect_line 'Crossings: 99999'
 expect_line 'Three-colorings: 9'
 "$PROGRAM" compare twisted torus > out
 expect_line 'Three-colorings: 3 versus 9'
+
+# With one more crossing they're two loops, which wind around each other 50,000 times. They're
+# followed in opposite directions, so each crossing is negative.
+widen 100000 < two_strands > wound
+"$PROGRAM" show wound > out
+expect_line '  loops 1 and 2: -50000'
+expect_line 'Three-colorings: 3'
 
 # 100,000 separate loops have 3^100000 colorings, which is a number of 47,713 digits.
 widen 100000 > apart <<'END'
