@@ -1,5 +1,5 @@
 // Tells two knots or links apart, where their invariants allow it.
-import ./code { Code }
+import ./code { Code, coloring_count }
 import ./coloring
 import ./linking
 
@@ -12,6 +12,9 @@ pub data Invariants {
 }
 
 pub fn Invariants.of(traced: Code) -> Invariants {
+  claim result.loop_count == traced.loops.size
+  claim 3.power(result.colorings.power_of_three) == coloring_count(traced.loops, traced.signs.size)
+
   windings = linking.numbers(traced).map(pair => pair.number.abs()).filter(number => number != 0)
   Invariants {
     loop_count: traced.loops.size,
@@ -39,4 +42,23 @@ pub fn judge(first: Invariants, second: Invariants) -> Verdict {
   if first.windings != second.windings { reasons.push(:windings) }
 
   if reasons.is_empty() { :inconclusive } else { :different(reasons) }
+}
+
+// A difference in the coloring counts is never made up, and never missed.
+pub proof fn colorings_are_judged_truly(first: Code, second: Code) {
+  claim if Invariants.of(first) returns a and Invariants.of(second) returns b {
+    (judge(a, b) is :different(reasons) and reasons.has(:colorings))
+      == (coloring_count(first.loops, first.signs.size)
+        != coloring_count(second.loops, second.signs.size))
+  }
+
+  prove every low: Size, high: Size {
+    if low < high { 3.power(low) < 3.power(high) }
+  } by {
+    larger_power(low, high)
+  }
+}
+
+proof fn larger_power(low: Size, high: Size) {
+  claim if low < high { 3.power(low) < 3.power(high) }
 }

@@ -1,11 +1,13 @@
 // The text that each command prints.
-import ./code { Code }
+import ./code { Code, coloring_count }
 import ./coloring
 import ./compare { Invariants, Property, Verdict }
 import ./linking
 import ./trace { Tracing }
 
 pub fn describe(tracing: Tracing) -> Text {
+  claim ends_with_count(result.bytes, tracing.code)
+
   var report = "Loops: {tracing.starts.size}\n"
   for index, start in tracing.starts { report.add("  loop {index + 1}: starts at {start}\n") }
 
@@ -21,6 +23,8 @@ pub fn describe(tracing: Tracing) -> Text {
 
 // The count is worked out again from the shorter code, and isn't carried over.
 pub fn simplify(take traced: Code) -> Text {
+  claim ends_with_count(result.bytes, old traced)
+
   traced.remove_twists()
   removed = traced.removed_crossings()
   var report = "Twists removed: {removed.size}\n"
@@ -30,7 +34,21 @@ pub fn simplify(take traced: Code) -> Text {
   report + code_section("Code", traced) + coloring_line(traced)
 }
 
-fn coloring_line(traced: Code) -> Text { "Three-colorings: {coloring.count(traced).decimal()}\n" }
+fn coloring_line(traced: Code) -> Text {
+  claim result.bytes == true_count_line(traced)
+
+  "Three-colorings: {coloring.count(traced).decimal()}\n"
+}
+
+pub spec fn ends_with_count(report: [u8], traced: Code) -> Bool {
+  appears_at(report, true_count_line(traced), report.size - true_count_line(traced).size)
+}
+
+pub spec fn true_count_line(traced: Code) -> [u8] {
+  "Three-colorings: ".bytes
+    + signed_decimal(coloring_count(traced.loops, traced.signs.size))
+    + ['\n']
+}
 
 fn code_section(title: Str, traced: Code) -> Text {
   var section = "{title}:\n"
@@ -58,6 +76,10 @@ fn linking_section(traced: Code) -> Text {
 }
 
 pub fn comparison(first: Invariants, second: Invariants) -> Text {
+  claim if first == second {
+    result.ends_with("\nInconclusive: these counts match, but different knots can share them.\n")
+  }
+
   var report = "Loops: {first.loop_count} versus {second.loop_count}\n"
   report.add("Three-colorings: {first.colorings.decimal()} versus {second.colorings.decimal()}\n")
   if first.loop_count > 1 or second.loop_count > 1 {
