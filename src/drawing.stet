@@ -1,6 +1,8 @@
 // Reads a drawing's text, and works out how its marks join up.
 import ./grid { Axis, Heading, Point }
 
+part drawing_proofs
+
 pub type Tile =
   | blank
   | gap(Axis)                 // a blank that a strand jumps, on its way under another
@@ -29,22 +31,95 @@ pub BadDrawing is Shown {
 }
 
 // A drawing in which every strand is part of a closed loop.
-pub type Drawing { pub readonly rows: List<List<Tile>> }
+pub type Drawing { pub readonly sheet: Sheet }
+  claim @sheet.is_closed()
+
+// Tiles that may not be joined up yet.
+pub type Sheet {
+  pub readonly rows: List<List<Tile>>,
+  // The places past the end of a line that a gap jumps, which have no tile to say so.
+  jumped: ProofOnly<SpecSet<Point>> = proof_only(SpecSet<Point>()),
+}
+
+// Whichever way a strand leaves a place, on top or underneath, the next place takes it in.
+pub spec fn Sheet.is_closed(self) -> Bool {
+  (every at: Point { @tile(at).is_sound() })
+    and every at: Point, heading: Heading { @goes_on(at, heading) }
+}
+
+pub spec fn Tile.is_sound(self) -> Bool {
+  if self is :corner(across, along) { across.axis == :horizontal and along.axis == :vertical }
+}
+
+pub spec fn Sheet.goes_on(self, at: Point, heading: Heading) -> Bool {
+  if @has_exit(at, heading) { @has_exit(at.step(heading), heading.reversed()) }
+}
+
+pub spec fn Sheet.has_exit(self, at: Point, heading: Heading) -> Bool {
+  claim if result { 0 <= at.row < @rows.size and Size.of(at.column) is not none }
+
+  match @tile(at) {
+    :blank => heading.axis == :vertical and @is_past_line(at) and @jumped.has(at)
+    :gap(axis) | :stroke(axis) => axis == heading.axis
+    :crossing(_) => true
+    :corner(across, along) => heading == across or heading == along
+  }
+}
+
+pub spec fn Sheet.is_past_line(self, at: Point) -> Bool {
+  0 <= at.row < @rows.size and Size.of(at.column) is some(column) and column >= @rows[at.row].size
+}
 
 pub fn read(text: Str) -> Drawing {
+  claim never panics
+  claim terminates
+
   page = Page.read(text)
   if page.rows.all(marks => marks.all(mark => mark == :space)) { fail BadDrawing.empty }
+  page.joined_up()
+}
 
-  var drawing = Drawing { rows: page.tiles() }
-  for row in 0..drawing.rows.size {
-    for column in 0..drawing.rows[row].size { drawing.join_ends(Point { row, column }) }
+fn Page.joined_up(self) -> Drawing {
+  claim if succeeds {
+    every at: Point { can_show(@mark(at), result.sheet.tile(at)) }
   }
 
-  drawing
+  var sheet = Sheet { rows: @tiles() }
+  spec start = sheet
+  for row in 0..sheet.rows.size {
+    invariant sheet.builds_on(start)
+    invariant every at: Point, heading: Heading {
+      if at.row < row { sheet.goes_on(at, heading) }
+    }
+
+    for column in 0..sheet.rows[row].size {
+      invariant sheet.builds_on(start)
+      invariant every at: Point, heading: Heading {
+        if at.row < row or (at.row == row and at.column < column) { sheet.goes_on(at, heading) }
+      }
+
+      spec before = sheet
+      sheet.join_ends(Point { row, column })
+      proof builds_further(sheet, before, start)
+    }
+  }
+
+  Drawing { sheet }
+}
+
+// No mark is dropped, and none is made up but a corner. A stroke that was typed is never
+// underneath.
+spec fn can_show(mark: Mark, tile: Tile) -> Bool {
+  match tile {
+    :blank | :gap(_) => mark == :space
+    :stroke(axis) | :crossing(axis) => mark
+      == if axis == :horizontal { Mark.dash } else { Mark.bar }
+    :corner(_, _) => true
+  }
 }
 
 // The page is blank beyond the text.
-pub fn Drawing.tile(self, at: Point) -> Tile {
+pub fn Sheet.tile(self, at: Point) -> Tile {
   tiles = @rows.get(at.row) else return :blank
   tiles.get(at.column) else :blank
 }
@@ -59,20 +134,44 @@ fn Tile.leads(self, heading: Heading) -> Bool {
 }
 
 // Makes sure that the strand on this tile goes on at both ends, directly or across a gap.
-fn Drawing.join_ends(edit self, at: Point) {
-  for heading in Heading.all {
+fn Sheet.join_ends(edit self, at: Point) {
+  claim if succeeds { @builds_on(old self) }
+  claim if succeeds {
+    every heading: Heading {
+      if @tile(at).leads(heading) { @goes_on(at, heading) }
+    }
+  }
+
+  for index, heading in Heading.all {
+    invariant @builds_on(old self)
+    invariant every done in Heading.all[..index] {
+      if @tile(at).leads(done) { @goes_on(at, done) }
+    }
+
     if @tile(at).leads(heading) and not @tile(at.step(heading)).leads(heading.reversed()) {
+      spec before = self
       @bridge_gap(at, heading)
+      proof builds_further(self, before, old self)
     }
   }
 }
 
 // Marks the tiles of the gap that begins after `end`. A gap is bridged from each of its ends, and
 // the second time changes nothing.
-fn Drawing.bridge_gap(edit self, end: Point, heading: Heading) {
+fn Sheet.bridge_gap(edit self, end: Point, heading: Heading) {
+  proved require @tile(end).leads(heading)
+  claim if succeeds { @builds_on(old self) and @goes_on(end, heading) }
+
   far_end = @far_end(end, heading) else fail BadDrawing.fault(:loose_end, end)
   var at = end.step(heading), passes_under = false
   while at != far_end {
+    invariant end.faces(heading, at) and (at == far_end or at.faces(heading, far_end))
+    invariant @looks_like(old self) and @is_bridged(old self, end, heading, at)
+    decreases (far_end.row - at.row).abs() + (far_end.column - at.column).abs()
+
+    prove @tile(at).bare() == (old self).tile(at).bare()
+    prove not @tile(at).leads(heading.reversed()) and @tile(at) is not :corner(_, _)
+    spec before = self
     match @tile(at) {
       :stroke(over) | :crossing(over) => {
         @rows[at.row][at.column] = :crossing(over)
@@ -80,21 +179,42 @@ fn Drawing.bridge_gap(edit self, end: Point, heading: Heading) {
       }
       :gap(axis) => if axis != heading.axis { fail BadDrawing.fault(:crossed_gaps, at) }
       // Past the end of a line there's no tile to mark, but no other gap can cross there either.
-      :blank => if at.column < @rows[at.row].size { @rows[at.row][at.column] = :gap(heading.axis) }
+      :blank => if at.column < @rows[at.row].size {
+        @rows[at.row][at.column] = :gap(heading.axis)
+      } else {
+        @jumped = proof_only(@jumped.with_key(at))
+      }
       :corner(_, _) => panic("a gap has no corner in it")
+    }
+
+    prove every place: Point { place == at or @tile(place) == before.tile(place) }
+    prove @looks_like(before)
+    prove every place: Point, way: Heading {
+      @has_exit(place, way)
+        == (before.has_exit(place, way) or (place == at and way.axis == heading.axis))
     }
 
     at = at.step(heading)
   }
 
   if not passes_under { fail BadDrawing.fault(:empty_gap, end.step(heading)) }
+  proof bridge_joins(self, old self, end, heading, far_end)
 }
 
 // Looks straight ahead from a strand's end, past blanks and strands that run across it, for the end
 // that faces it.
-fn Drawing.far_end(self, end: Point, heading: Heading) -> Point? {
+fn Sheet.far_end(self, end: Point, heading: Heading) -> Point? {
+  claim if result is some(far) {
+    end.faces(heading, far)
+      and @tile(far).leads(heading.reversed())
+      and @is_clear(end, heading, far)
+  }
+
   var at = end.step(heading)
   while @can_reach(at, heading.axis) {
+    invariant end.faces(heading, at) and @is_clear(end, heading, at)
+    decreases @room_ahead(at, heading)
+
     tile = @tile(at)
     if tile.leads(heading.reversed()) { return at }
     if tile is :corner(_, _) { return none }
@@ -105,7 +225,7 @@ fn Drawing.far_end(self, end: Point, heading: Heading) -> Point? {
 }
 
 // A vertical gap may pass lines that are too short to reach its column.
-fn Drawing.can_reach(self, at: Point, axis: Axis) -> Bool {
+fn Sheet.can_reach(self, at: Point, axis: Axis) -> Bool {
   0 <= at.row < @rows.size and (axis == :vertical or 0 <= at.column < @rows[at.row].size)
 }
 
@@ -150,6 +270,18 @@ fn Page.mark(self, at: Point) -> Mark {
 
 // Returns a tile for each mark, with no gaps or crossings yet.
 fn Page.tiles(self) -> List<List<Tile>> {
+  claim if succeeds {
+    every row, marks in @rows { row < result.size and result[row].size > marks.size }
+  }
+
+  claim if succeeds {
+    every row, tiles in result {
+      every column, tile in tiles {
+        tile.is_sound() and tile.bare() == tile and can_show(@mark(Point { row, column }), tile)
+      }
+    }
+  }
+
   var rows = List<List<Tile>>()
   for row, marks in @rows {
     var tiles = List<Tile>()

@@ -2,7 +2,7 @@ import ./grid { Point }
 
 // Draws the tiles, with H or V for the strand on top at a crossing, and a dot in a gap.
 fn tiles_of(lines: [Str]) -> List<Text> {
-  read(lines.join("\n")).rows.map(tiles => Text(tiles.map(symbol).join("").trim_end()))
+  read(lines.join("\n")).sheet.rows.map(tiles => Text(tiles.map(symbol).join("").trim_end()))
 }
 
 fn symbol(tile: Tile) -> Text {

@@ -31,3 +31,13 @@ pub fn Heading.reversed(self) -> Heading { @turned_left().turned_left() }
 pub fn Point.step(self, heading: Heading) -> Point {
   Point { row: @row + heading.rows, column: @column + heading.columns }
 }
+
+// The other place is straight ahead, at any distance.
+pub spec fn Point.faces(self, heading: Heading, other: Point) -> Bool {
+  match heading {
+    :north => other.column == @column and other.row < @row
+    :east => other.row == @row and other.column > @column
+    :south => other.column == @column and other.row > @row
+    :west => other.row == @row and other.column < @column
+  }
+}

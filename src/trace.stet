@@ -18,7 +18,7 @@ type Tracer {
 // Loops are in the order of their top left corners, and crossings in the order they're first met.
 pub fn follow_loops(picture: Drawing) -> Tracing {
   var tracer = Tracer {}, starts = List<Point>(), loops = List<List<Visit>>()
-  for row, tiles in picture.rows {
+  for row, tiles in picture.sheet.rows {
     for column, tile in tiles {
       start = Point { row, column }
       if tile is :corner(_, _) and not tracer.turned.has(start) {
@@ -40,7 +40,7 @@ fn Tracer.follow(edit self, picture: Drawing, start: Point) -> List<Visit> {
     at = at.step(heading)
     if at == start { return visits }
 
-    match picture.tile(at) {
+    match picture.sheet.tile(at) {
       :blank | :gap(_) | :stroke(_) => {}
       :crossing(over) => {
         visits.push(@record(at, if over == heading.axis { :over } else { :under }, heading))

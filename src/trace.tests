@@ -44,7 +44,7 @@ test "one wrong character is refused, or leaves closed loops" (size: GridSize, s
 }
 
 fn covers_every_crossing(picture: Drawing) -> Bool {
-  crossings = picture.rows.sum(tiles => tiles.count(tile => tile is :crossing(_)))
+  crossings = picture.sheet.rows.sum(tiles => tiles.count(tile => tile is :crossing(_)))
   follow_loops(picture).code.loops.sum(visits => visits.size) == 2 * crossings
 }
 
