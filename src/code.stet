@@ -39,6 +39,12 @@ pub spec fn meets(visits: [Visit], crossing: Int, level: Level) -> Bool {
 // Returns none unless the loops visit every crossing that has a sign once over and once under, and
 // visit nothing else.
 pub fn Code.of(take loops: List<List<Visit>>, take signs: List<Sign>) -> Code? {
+  claim if every visit: Visit {
+    times(old loops, visit) == Int(visit.crossing < (old signs).size)
+  } {
+    result is not none
+  }
+
   claim if result is some(made) { made.loops == old loops and made.signs == old signs }
   claim if result is some(made) {
     every crossing in 0..made.signs.size {

@@ -40,7 +40,7 @@ spec fn Sheet.is_clear(self, from: Point, heading: Heading, to: Point) -> Bool {
   }
 }
 
-spec fn Sheet.room_ahead(self, at: Point, heading: Heading) -> Int {
+pub spec fn Sheet.room_ahead(self, at: Point, heading: Heading) -> Int {
   match heading {
     :north => at.row + 1
     :west => at.column + 1
