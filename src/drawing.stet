@@ -120,6 +120,12 @@ spec fn can_show(mark: Mark, tile: Tile) -> Bool {
 
 // The page is blank beyond the text.
 pub fn Sheet.tile(self, at: Point) -> Tile {
+  claim if 0 <= at.row < @rows.size and 0 <= at.column < @rows[at.row].size {
+    result == @rows[at.row][at.column]
+  } else {
+    result == :blank
+  }
+
   tiles = @rows.get(at.row) else return :blank
   tiles.get(at.column) else :blank
 }

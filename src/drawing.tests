@@ -146,4 +146,14 @@ test "other characters are refused" {
   expect_fault(["+-+", "|\t|", "+-+"], :tab, 2, 2)
 }
 
+test "a stray character is reported before a bad corner, and that before a loose end" {
+  expect_fault(["-", "", "+", "", "x"], :unknown_mark, 5, 1)
+  expect_fault(["-", "", "+"], :bad_corner, 3, 1)
+  expect_fault(["  -", "", "-"], :loose_end, 1, 3)
+}
+
+test "a column counts characters, and not bytes" {
+  expect_fault(["\u{feff}\u{a0}\u{a0}x"], :unknown_mark, 1, 3)
+}
+
 test "a blank page is refused" { expect read(each("", "\n", "  \n ")) fails BadDrawing.empty }

@@ -26,9 +26,17 @@ pub fn Heading.turned_left(self) -> Heading {
   }
 }
 
-pub fn Heading.reversed(self) -> Heading { @turned_left().turned_left() }
+pub fn Heading.reversed(self) -> Heading {
+  claim result.rows == -@rows and result.columns == -@columns
+
+  @turned_left().turned_left()
+}
 
 pub fn Point.step(self, heading: Heading) -> Point {
+  require Int.min_value() < @row < Int.max_value(), Int.min_value() < @column < Int.max_value()
+  claim never panics
+  claim @faces(heading, result) and (result.row - @row).abs() + (result.column - @column).abs() == 1
+
   Point { row: @row + heading.rows, column: @column + heading.columns }
 }
 

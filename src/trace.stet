@@ -147,6 +147,11 @@ fn Tracer.record(edit self, at: Point, level: Level, heading: Heading) -> Visit 
 // The right-hand rule: at a positive crossing, someone who walks along the upper strand sees the
 // lower one run from right to left.
 fn sign_of(passes: Passes) -> Sign {
+  // It's the cross product of their directions, on a page whose rows run downward.
+  claim if (passes.over, passes.under) is (some(over), some(under)) and over.axis != under.axis {
+    result.value == over.rows * under.columns - over.columns * under.rows
+  }
+
   (some(over), some(under)) = (passes.over, passes.under) else panic("a crossing has one strand")
   if under == over.turned_left() { :positive } else { :negative }
 }
