@@ -127,13 +127,6 @@ spec fn to_choice(loops: [List<Visit>], crossing_count: Size, arc_colors: [Color
     .map(position => choice_at(loops, crossing_count, arc_colors, position))
 }
 
-proof fn carried_one_further(visits: [Visit], choice: [Color], start: Color, at: Int) {
-  require 0 <= at < visits.size
-  claim carried(visits[..at + 1], choice, start)
-    == past(visits[at], choice, carried(visits[..at], choice, start))
-  claim gap_count(visits[..at + 1]) == gap_count(visits[..at]) + Int(visits[at].level == :under)
-}
-
 proof fn arc_one_further(visits: [Visit], at: Int) {
   require 0 <= at < visits.size
   claim arc_within(visits, at + 1)
@@ -158,10 +151,7 @@ proof fn same_color_between_gaps(
 
   decreases to
 
-  if from < to {
-    carried_one_further(visits, choice, start, to - 1)
-    same_color_between_gaps(visits, choice, start, from, to - 1)
-  }
+  if from < to { same_color_between_gaps(visits, choice, start, from, to - 1) }
 }
 
 proof fn same_color_on_arc(
@@ -203,8 +193,6 @@ proof fn coloring_agrees_at(
 
   place = place_on(loops, arc_at(loops, index, at))
   later_loops_have_later_arcs(loops, index, place.index)
-  later_loops_have_later_arcs(loops, place.index, index)
-  prove place.index == index
   same_color_on_arc(loops[index], choice, chosen(choice, crossing_count + index), at, place.at)
 }
 
@@ -234,7 +222,6 @@ proof fn coloring_gives_arcs(loops: [List<Visit>], crossing_count: Size, choice:
   } by {
     coloring_agrees_at(loops, crossing_count, choice, index, at)
     coloring_agrees_at(loops, crossing_count, choice, index, at + 1)
-    carried_one_further(visits, choice, chosen(choice, crossing_count + index), at)
   }
 
   prove every position in 0..choice.size {
@@ -264,12 +251,9 @@ proof fn arcs_fit_visit(
   visit = loops[index][at]
   code.visits_are_distinct(loops, crossing_count)
   code.has_both_visits(loops, crossing_count, index, at)
-  arc_one_further(loops[index], at)
-  prove over_place(loops, visit.crossing) is not none
   if over_place(loops, visit.crossing) is some(place) {
     prove chosen(to_choice(loops, crossing_count, arc_colors), visit.crossing)
       == color_at(loops, arc_colors, place.index, place.at)
-    prove if visit.level == :over { place.index == index and place.at == at }
   }
 }
 
@@ -293,7 +277,6 @@ proof fn arcs_agree_at(
   if at > 0 {
     arcs_agree_at(loops, crossing_count, arc_colors, index, at - 1)
     arcs_fit_visit(loops, crossing_count, arc_colors, index, at - 1)
-    carried_one_further(loops[index], choice, chosen(choice, crossing_count + index), at - 1)
   }
 }
 
@@ -312,20 +295,8 @@ proof fn arcs_give_coloring(loops: [List<Visit>], crossing_count: Size, arc_colo
     prove arc_at(loops, index, visits.size) == arc_at(loops, index, 0)
   }
 
-  prove every crossing in 0..crossing_count {
-    if times(loops, Visit { crossing, level: :over }) == 0 { over_place(loops, crossing) is none }
-  }
-
   prove every arc in 0..arc_colors.size {
     arc_color(loops, crossing_count, choice, arc) == arc_colors[arc]
-  } by {
-    arcs_agree_at(
-      loops,
-      crossing_count,
-      arc_colors,
-      place_on(loops, arc).index,
-      place_on(loops, arc).at,
-    )
   }
 }
 
@@ -361,7 +332,6 @@ proof fn ways_are_listed(loops: [List<Visit>], crossing_count: Size, choice: [Co
         == ending_in(loops, crossing_count, last, [color] + ending)
     } by {
       ways_are_listed(loops, crossing_count, choice.with_item_at(last, color), last)
-      prove choice.with_item_at(last, color)[last..] == [color] + ending
     }
 
     longer_ending(loops, crossing_count, last, :red, ending)
@@ -377,8 +347,6 @@ proof fn arcs_have_the_same_count(loops: [List<Visit>], crossing_count: Size) {
 
   size = crossing_count + loops.size
   ways_are_listed(loops, crossing_count, range_list(0, size).map(_ => Color.red), size)
-  prove coloring_count(loops, crossing_count)
-    == all_choices(size).count(choice => is_coloring(loops, crossing_count, choice))
 
   prove every choice in all_choices(size) {
     if is_coloring(loops, crossing_count, choice) {

@@ -17,10 +17,7 @@ pub proof fn is_listed(choice: [Color]) {
   claim all_choices(choice.size).has(choice)
   decreases choice.size
 
-  if choice.size > 0 {
-    is_listed(choice[..choice.size - 1])
-    prove choice == choice[..choice.size - 1] + [choice[choice.size - 1]]
-  }
+  if choice.size > 0 { is_listed(choice[..choice.size - 1]) }
 }
 
 proof fn none_is_listed_twice(size: Int) {

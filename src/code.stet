@@ -141,7 +141,6 @@ fn Code.untwisted_loop(self, index: Size) -> List<Visit> {
         == kept[..kept.size - 1] + visits[at + 1..]
       _ = kept.pop()
     } else {
-      prove kept + [visit] + visits[at + 1..] == kept + visits[at..]
       kept.push(visit)
     }
   }

@@ -61,7 +61,6 @@ fn number_arcs(traced: Code) -> (List<Arcs>, Size) {
   proof code.visits_are_distinct(traced.loops, traced.signs.size)
   var found = List.filled(traced.signs.size, Arcs {}), arc_count: Size = 0
   for index, visits in traced.loops {
-    invariant are_noted(traced.loops, found, index, 0)
     invariant arc_count == arcs_in_all(traced.loops[..index])
 
     // A loop with no gaps is one arc. In any other, the last gap leads back to the first arc.

@@ -149,15 +149,12 @@ fn Sheet.join_ends(edit self, at: Point) {
   }
 
   for index, heading in Heading.all {
-    invariant @builds_on(old self)
     invariant every done in Heading.all[..index] {
       if @tile(at).leads(done) { @goes_on(at, done) }
     }
 
     if @tile(at).leads(heading) and not @tile(at.step(heading)).leads(heading.reversed()) {
-      spec before = self
       @bridge_gap(at, heading)
-      proof builds_further(self, before, old self)
     }
   }
 }

@@ -75,12 +75,7 @@ proof fn total_when_raised(equation: Equation, values: [Color], unknown: Size) {
   decreases values.size
 
   rest = values[..values.size - 1]
-  if unknown < rest.size {
-    total_when_raised(equation, rest, unknown)
-    prove raised(values, unknown)[..rest.size] == raised(rest, unknown)
-  } else {
-    prove raised(values, unknown)[..rest.size] == rest
-  }
+  if unknown < rest.size { total_when_raised(equation, rest, unknown) }
 }
 
 // Counts the solutions for which the pivot comes to this remainder.
@@ -110,7 +105,6 @@ proof fn share_is_at_most_next(
         and raised(raised(raised(values, chosen), chosen), chosen) == values
     }
   } by {
-    total_when_raised(pivot, values, chosen)
     prove every equation in equations { total(equation, raised(values, chosen)) == 0 } by {
       total_when_raised(equation, values, chosen)
     }
@@ -124,13 +118,6 @@ proof fn share_is_at_most_next(
     values => raised(values, chosen),
     values => raised(raised(values, chosen), chosen),
   )
-}
-
-proof fn shares_add_up(equations: [Equation], pivot: Equation, tried: [List<Color>]) {
-  claim tried.count(values => solves(equations, values))
-    == tried.count(values => solves(equations, values) and total(pivot, values) == 0)
-      + tried.count(values => solves(equations, values) and total(pivot, values) == 1)
-      + tried.count(values => solves(equations, values) and total(pivot, values) == 2)
 }
 
 spec fn is_eliminated(after: [Equation], before: [Equation], index: Size, chosen: Size) -> Bool {
@@ -153,7 +140,6 @@ proof fn same_solutions_with_pivot(
   require is_eliminated(after, before, index, chosen)
   claim solves(before, values) == (solves(after, values) and total(before[index], values) == 0)
 
-  total_of_nothing(after[index], values)
   if total(before[index], values) == 0 {
     prove every other in 0..before.size {
       total(after[other], values) == total(before[other], values)
@@ -187,26 +173,18 @@ proof fn elimination_triples(
   }
 
   prove solution_count(before, size) == share(after, size, pivot, 0)
-  shares_add_up(after, pivot, all_choices(size))
   prove solution_count(after, size)
     == share(after, size, pivot, 0) + share(after, size, pivot, 1) + share(after, size, pivot, 2)
-  prove coefficient_of(pivot, chosen) == 1 or coefficient_of(pivot, chosen) == 2
+
+  // Each share is at most the next, all the way around, so the three are equal.
   share_is_at_most_next(after, size, pivot, chosen, 0)
   share_is_at_most_next(after, size, pivot, chosen, 1)
   share_is_at_most_next(after, size, pivot, chosen, 2)
-  prove share(after, size, pivot, 0) == share(after, size, pivot, 1)
-      and share(after, size, pivot, 0) == share(after, size, pivot, 2) by {
-    cases coefficient_of(pivot, chosen) == 1
-  }
 }
 
 proof fn all_solve_nothing(equations: [Equation], size: Size) {
   require every equation in equations { equation.is_empty() }
   claim solution_count(equations, size) == 3.power(size)
 
-  prove every values in all_choices(size) { solves(equations, values) } by {
-    prove every equation in equations { total(equation, values) == 0 } by {
-      total_of_nothing(equation, values)
-    }
-  }
+  prove every values in all_choices(size) { solves(equations, values) }
 }

@@ -115,17 +115,7 @@ fn meetings(traced: Code) -> List<Meeting> {
   proof code.visits_are_distinct(traced.loops, traced.signs.size)
   var found = List.filled(traced.signs.size, Meeting {})
   for index, visits in traced.loops {
-    invariant found.size == traced.signs.size
-    invariant every crossing, meeting in found {
-      every other: Size {
-        (meeting.over == other) == (other < index and meets(traced.loops[other], crossing, :over))
-          and (meeting.under == other)
-            == (other < index and meets(traced.loops[other], crossing, :under))
-      }
-    }
-
     for at, visit in visits {
-      invariant found.size == traced.signs.size
       invariant every crossing, meeting in found {
         every other: Size {
           (meeting.over == other)

@@ -53,16 +53,10 @@ proof fn visited_once(
 
   visit = loops[index][at]
   prove times(loops, visit) <= Int(visit.crossing < crossing_count)
-  prove loops[index].count_of(visit) >= 1
 }
 
 pub proof fn has_both_visits(loops: [List<Visit>], crossing_count: Size, index: Int, at: Int) {
   require is_paired(loops, crossing_count), 0 <= index < loops.size, 0 <= at < loops[index].size
   claim any visits in loops { meets(visits, loops[index][at].crossing, :over) }
   claim any visits in loops { meets(visits, loops[index][at].crossing, :under) }
-
-  crossing = loops[index][at].crossing
-  prove times(loops, loops[index][at]) >= 1
-  prove times(loops, Visit { crossing, level: :over }) >= 1
-  prove times(loops, Visit { crossing, level: :under }) >= 1
 }

@@ -83,11 +83,9 @@ fn Tracer.follow(edit self, picture: Drawing, start: Point) -> List<Visit> {
   @turned.add(start)
   @unwalked = proof_only(@unwalked.without(piece_at(sheet, start, :east)))
   loop {
+    // The next step either closes the loop or goes where no walk has been.
     invariant is_under_way(@unwalked, sheet, start, at, heading)
     invariant @knows_corners(sheet) and @knows_crossings(sheet) and @turned.has(start)
-    invariant every corner: Point {
-      if (old @turned).has(corner) { @turned.has(corner) }
-    }
 
     invariant every visit: Visit {
       Int(@has_made(visit)) == Int((old self).has_made(visit)) + visits.count_of(visit)

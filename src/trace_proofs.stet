@@ -81,9 +81,6 @@ proof fn first_step(unwalked: SpecSet<Piece>, sheet: Sheet, start: Point) {
   require sheet.is_closed(), has_only_whole_loops(unwalked, sheet)
   require sheet.tile(start) is :corner(:east, _), not is_walked(unwalked, sheet, start, :east)
   claim is_under_way(unwalked.without(piece_at(sheet, start, :east)), sheet, start, start, :east)
-
-  prove sheet.tile(start).is_sound()
-  prove not is_open_end(unwalked, sheet, start.step(:east), :west)
 }
 
 proof fn next_step(
@@ -105,19 +102,10 @@ proof fn next_step(
       and is_under_way(rest, sheet, start, next, onward(sheet, next, heading))
   }
 
-  prove sheet.goes_on(at, heading)
   prove sheet.tile(start).is_sound() and sheet.tile(next).is_sound()
   prove next.step(heading.reversed()) == at
   if next != start {
     out = onward(sheet, next, heading)
-    prove sheet.has_exit(next, out) and out != heading.reversed()
-    prove sheet.goes_on(next, out)
-    prove next.step(out).step(out.reversed()) == next
-    prove every place: Point, way: Heading {
-      is_walked(rest, sheet, place, way)
-        == (is_walked(unwalked, sheet, place, way)
-          or (place == next and (way == out or way == heading.reversed())))
-    }
 
     prove if is_walked(unwalked, sheet, next.step(out), out.reversed()) {
       is_open_end(unwalked, sheet, next.step(out), out.reversed())
@@ -213,9 +201,6 @@ proof fn walked_from_corners(tracer: Tracer, sheet: Sheet, at: Point, heading: H
     next = at.step(heading)
     prove sheet.goes_on(at, heading)
     if sheet.tile(next) is not :corner(_, _) { walked_from_corners(tracer, sheet, next, heading) }
-    prove is_walked(tracer.unwalked, sheet, next, heading.reversed())
-    prove not is_open_end(tracer.unwalked, sheet, next, heading.reversed())
-    prove next.step(heading.reversed()) == at
   }
 }
 
@@ -232,13 +217,5 @@ proof fn all_is_recorded(tracer: Tracer, sheet: Sheet) {
   } by {
     walked_from_corners(tracer, sheet, at, :east)
     walked_from_corners(tracer, sheet, at, :south)
-  }
-
-  prove every index, passes in tracer.passes {
-    passes.over is not none and passes.under is not none
-  } by {
-    at = tracer.numbers.entry_list()[index].key
-    prove tracer.numbers.get(at) is some(crossing) and crossing == index
-    prove tracer.has_passed(at, :over) and tracer.has_passed(at, :under)
   }
 }

@@ -36,9 +36,7 @@ proof fn untwists_further(before: [Visit], after: [Visit], at: Int) {
   claim untwists_to(before, without_twist(after, at))
   decreases before.size
 
-  if before == after {
-    prove untwists_to(without_twist(before, at), without_twist(after, at))
-  } else {
+  if before != after {
     prove every first in 0..before.size {
       if is_twist(before, first) and untwists_to(without_twist(before, first), after) {
         untwists_to(without_twist(before, first), without_twist(after, at))
