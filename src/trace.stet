@@ -15,7 +15,7 @@ type Tracer {
   turned: Set<Point> = Set(),
   numbers: Map<Point, Size> = Map(),
   passes: List<Passes> = [],
-  unwalked: ProofOnly<SpecSet<Piece>>,
+  unwalked: ProofOnly<SpecSet<Piece>>,  // all that no loop has run along yet
 }
 
 // Loops are in the order of their top left corners, and crossings in the order they're first met.
@@ -86,7 +86,6 @@ fn Tracer.follow(edit self, picture: Drawing, start: Point) -> List<Visit> {
     // The next step either closes the loop or goes where no walk has been.
     invariant is_under_way(@unwalked, sheet, start, at, heading)
     invariant @knows_corners(sheet) and @knows_crossings(sheet) and @turned.has(start)
-
     invariant every visit: Visit {
       Int(@has_made(visit)) == Int((old self).has_made(visit)) + visits.count_of(visit)
     }
@@ -102,15 +101,9 @@ fn Tracer.follow(edit self, picture: Drawing, start: Point) -> List<Visit> {
     match picture.sheet.tile(at) {
       :blank | :gap(_) | :stroke(_) => {}
       :crossing(over) => {
-        visits.push(@record(at, if over == heading.axis { :over } else { :under }, heading))
-        proof records_crossing(
-          self,
-          before,
-          sheet,
-          at,
-          heading,
-          if over == heading.axis { :over } else { :under },
-        )
+        level: Level = if over == heading.axis { :over } else { :under }
+        visits.push(@record(at, level, heading))
+        proof records_crossing(self, before, sheet, at, heading, level)
       }
       :corner(across, along) => {
         @turned.add(at)
