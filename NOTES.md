@@ -3,6 +3,8 @@
 ## Open questions
 - SPEC.md doesn't say how a strand turns, or how wide a gap may be. README.md gives the format that
   was chosen. A drawing that doesn't fit it is refused, and never guessed at.
+- A typo that makes another correct drawing isn't a broken drawing, and can't be refused. Typing `-`
+  for the `|` on top of a crossing switches that crossing, and may give another knot.
 - A drawing has no arrows, yet the sign of a crossing between two loops depends on their directions.
   Each loop is followed to the right from its top left corner, and a comparison ignores the signs of
   linking numbers.
@@ -21,7 +23,8 @@
 
 ## Other rules
 - Only the first fault in a drawing is reported. Stray characters come first, then bad corners, and
-  then loose ends and bad gaps, each in reading order. Columns count characters, from 1.
+  then loose ends and bad gaps, each in reading order. A gap takes its turn at the strand's end just
+  before it. Columns count characters, from 1.
 - Crossings are numbered in the order they're first met, and keep their numbers when twists are
   removed.
 - A dash or a bar that touches just one dash at its side and one bar above or below is a corner, even
