@@ -25,6 +25,22 @@ test "loops that only lie on each other aren't told from loops that lie apart" {
   expect judged(overlapping, Sample.unknot.drawn().repeat(2)) == :inconclusive
 }
 
+test "a link isn't called different from itself with blanks in its gaps" {
+  page = """
+              +-+
+              | |
+        +-----| |-----+
+        |             |
+    +---|-----------------+
+    |   |             |   |
+    |   +-----| |-----+   |
+    |         | |         |
+    |         +-+         |
+    +---------------------+
+    """
+  expect judged(page, page.replace("-| |-", "-|-|-")) == :inconclusive
+}
+
 // This needs no model of the counts, so it can try drawings with hundreds of crossings.
 type LargeSize = Int where 2 <= it <= 50
 
