@@ -82,6 +82,38 @@ pub fn Grid.drawn(self, spacing: Int = 2, padding: Int = 0) -> Text {
   page.map(line => line.trim_end().utf8_lossy()).join("\n")
 }
 
+// Draws the strands two characters apart, and widens each gap into the places beside it that are
+// wanted, by their row and column on the page. A corner keeps both of its strokes.
+pub fn Grid.drawn_with_blanks(self, is_wanted: fn(Int, Int) -> Bool) -> Text {
+  var page = @drawn().lines().map(line => copy line.bytes)
+  for (row, column) in @crossings() {
+    for side in [-1, 1] {
+      (down, right) = if @dashes_on_top.has((row, column)) { (side, 0) } else { (0, side) }
+      (y, x) = (2 * row + down, 2 * column + right)
+      if not @has_corner(row + down, column + right) and is_wanted(y, x) { page[y][x] = ' ' }
+    }
+  }
+
+  page.map(line => line.utf8_lossy()).join("\n")
+}
+
+// Returns whether this mark is on top of a crossing with one blank beside it and one above or
+// below, in a page from `drawn_with_blanks`. It then looks just like a corner that's drawn with
+// that mark.
+pub fn Grid.has_lookalike(self, page: Str, mark: Str) -> Bool {
+  lines = page.lines()
+  @crossings().any(((row, column)) => {
+    (y, x) = (2 * row, 2 * column)
+    lines[y][x..x + 1] == mark
+      and (lines[y][x - 1] == ' ') != (lines[y][x + 1] == ' ')
+      and (lines[y - 1][x] == ' ') != (lines[y + 1][x] == ' ')
+  })
+}
+
+fn Grid.crossings(self) -> List<(Int, Int)> {
+  @loops().flat_map(passes => passes.filter(pass => pass.is_over).map(pass => pass.place))
+}
+
 // One strand's way through a crossing. `east` and `north` give its direction.
 pub data Pass { place: (Int, Int), is_over: Bool, east: Int, north: Int }
 

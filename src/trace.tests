@@ -1,4 +1,5 @@
-import ./drawing
+import random
+import ./drawing { BadDrawing }
 import ./model { Grid, GridSize }
 import ./samples { Sample, code_of, written }
 
@@ -143,6 +144,51 @@ test "corners can be drawn in any style" (size: GridSize, seed: u64) {
     for (spacing, padding) in [(2, 0), (4, 1)] {
       lines = diagram.drawn(spacing, padding).replace("+", corner).lines()
       expect written(code_of(lines.map(line => line.trim_end()).join("\n"))) == diagram.written()
+    }
+  }
+}
+
+// Blanks are scattered over the whole page, and then fill each square between four strands in turn.
+fn pages_with_blanks(diagram: Grid, seed: u64) -> List<Text> {
+  var rng = random.new(seed)
+  var pages: List<Text> = [diagram.drawn_with_blanks((_, _) => rng.below(2) == 0)]
+  for row in 1..diagram.columns.size {
+    for column in 1..diagram.columns.size {
+      pages.push(diagram.drawn_with_blanks((y, x) => {
+        (y - (2 * row - 1)).abs() + (x - (2 * column - 1)).abs() == 1
+      }))
+    }
+  }
+
+  pages
+}
+
+test "blanks in a gap don't change the code, unless a crossing looks just like the corners" (
+  size: GridSize,
+  seed: u64,
+) {
+  diagram = Grid.random(size, seed)
+  expected = diagram.written()
+  for page in pages_with_blanks(diagram, seed) {
+    for corners in Corners.all {
+      if diagram.has_lookalike(page, corners.mark) { continue }
+      expect written(code_of(page.replace("+", corners.mark))) == expected
+    }
+  }
+}
+
+test "blanks in a gap aren't blamed for a fault that's somewhere else" (size: GridSize, seed: u64) {
+  diagram = Grid.random(size, seed)
+  for page in pages_with_blanks(diagram, seed) {
+    stray = Point { row: page.count("\n") + 2, column: 0 }
+    for corners in Corners.all {
+      if diagram.has_lookalike(page, corners.mark) { continue }
+      _ = drawing.read(page.replace("+", corners.mark) + "\n\n-") catch e {
+        expect e == BadDrawing.fault(:loose_end, stray)
+        continue
+      }
+
+      panic("the drawing was accepted")
     }
   }
 }
