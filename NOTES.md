@@ -27,8 +27,10 @@
   before it. Columns count characters, from 1.
 - Crossings are numbered in the order they're first met, and keep their numbers when twists are
   removed.
-- A dash or a bar that touches just one dash at its side and one bar above or below is a corner, even
-  if it could have been read as part of a crossing.
+- A dash or a bar that touches just one dash at its side and one bar above or below could be a corner
+  or the top of a crossing. The page is read with none of these as corners, then with the dashes,
+  then with the bars and then with both, and the first reading that joins up is used. If none does,
+  the fault is reported from the one with the fewest loose ends.
 - A strand may go under another straight after a `+`, unless strands run past both sides of the `+`.
 - CR LF line ends, a byte-order mark and no-break spaces are accepted.
 - Only one of the drawings that `compare` reads can be standard input.

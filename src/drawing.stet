@@ -76,15 +76,38 @@ pub fn read(text: Str) -> Drawing {
 
   page = Page.read(text)
   if page.rows.all(marks => marks.all(mark => mark == :space)) { fail BadDrawing.empty }
-  page.joined_up()
+
+  for bends in Bends.all {
+    return page.joined_up(bends) catch _ { continue }
+  }
+
+  // No reading works, so this fails with the fault of the one that comes closest.
+  page.joined_up(page.closest_bends())
 }
 
-fn Page.joined_up(self) -> Drawing {
+// Whether dashes and bars may themselves be corners. The stroke on top of a crossing can look just
+// like such a corner, so a page is read with the first of these that joins up all of its strands.
+table Bends | has_dashes: Bool | has_bars: Bool {
+  neither   | false            | false
+  dashes    | true             | false
+  bars      | false            | true
+  both      | true             | true
+}
+
+// Mistaking a corner for a crossing, or a crossing for a corner, leaves more loose ends. A tie
+// goes to the reading with more corners.
+fn Page.closest_bends(self) -> Bends {
+  choices = Bends.all.reversed()
+  closest = choices.min_by(bends => Sheet { rows: @tiles(bends) }.loose_ends().size)
+  closest else panic("there's no reading")
+}
+
+fn Page.joined_up(self, bends: Bends) -> Drawing {
   claim if succeeds {
     every at: Point { can_show(@mark(at), result.sheet.tile(at)) }
   }
 
-  var sheet = Sheet { rows: @tiles() }
+  var sheet = Sheet { rows: @tiles(bends) }
   spec start = sheet
   for row in 0..sheet.rows.size {
     invariant sheet.builds_on(start)
@@ -227,6 +250,21 @@ fn Sheet.far_end(self, end: Point, heading: Heading) -> Point? {
   none
 }
 
+// Returns the place of each end of a strand that no other end faces.
+fn Sheet.loose_ends(self) -> List<Point> {
+  var found = List<Point>()
+  for row, tiles in @rows {
+    for column, tile in tiles {
+      at = Point { row, column }
+      for heading in Heading.all {
+        if tile.leads(heading) and @far_end(at, heading) is none { found.push(at) }
+      }
+    }
+  }
+
+  found
+}
+
 // A vertical gap may pass lines that are too short to reach its column.
 fn Sheet.can_reach(self, at: Point, axis: Axis) -> Bool {
   0 <= at.row < @rows.size and (axis == :vertical or 0 <= at.column < @rows[at.row].size)
@@ -272,7 +310,7 @@ fn Page.mark(self, at: Point) -> Mark {
 }
 
 // Returns a tile for each mark, with no gaps or crossings yet.
-fn Page.tiles(self) -> List<List<Tile>> {
+fn Page.tiles(self, bends: Bends) -> List<List<Tile>> {
   claim if succeeds {
     every row, marks in @rows { row < result.size and result[row].size > marks.size }
   }
@@ -290,18 +328,20 @@ fn Page.tiles(self) -> List<List<Tile>> {
     var tiles = List<Tile>()
 
     // A corner may be just past the end of its line.
-    for column in 0..=marks.size { tiles.push(@tile(Point { row, column })) }
+    for column in 0..=marks.size { tiles.push(@tile(Point { row, column }, bends)) }
     rows.push(tiles)
   }
 
   rows
 }
 
-fn Page.tile(self, at: Point) -> Tile {
+fn Page.tile(self, at: Point, bends: Bends) -> Tile {
   match @mark(at) {
     :space => @meeting_of_ends(at) else :blank
-    :dash => @bend(at) else :stroke(:horizontal)
-    :bar => @bend(at) else :stroke(:vertical)
+    :dash if bends.has_dashes => @bend(at) else :stroke(:horizontal)
+    :dash => :stroke(:horizontal)
+    :bar if bends.has_bars => @bend(at) else :stroke(:vertical)
+    :bar => :stroke(:vertical)
     :plus => @marked_corner(at) else fail BadDrawing.fault(:bad_corner, at)
   }
 }
