@@ -50,6 +50,12 @@ pub fn Grid.switched(self, row: Int, column: Int) -> Grid {
   other
 }
 
+// Returns the same strands, woven over and under like a basket's.
+pub fn Grid.woven(self) -> Grid {
+  dashes_on_top = Set.of(@crossings().filter(((row, column)) => (row + column) % 2 == 0))
+  Grid { ..self, dashes_on_top }
+}
+
 // Draws the strands `spacing` characters apart, with `padding` blanks on each side of a crossing.
 pub fn Grid.drawn(self, spacing: Int = 2, padding: Int = 0) -> Text {
   size = @columns.size

@@ -167,12 +167,14 @@ test "blanks in a gap don't change the code, unless a crossing looks just like t
   size: GridSize,
   seed: u64,
 ) {
-  diagram = Grid.random(size, seed)
-  expected = diagram.written()
-  for page in pages_with_blanks(diagram, seed) {
-    for corners in Corners.all {
-      if diagram.has_lookalike(page, corners.mark) { continue }
-      expect written(code_of(page.replace("+", corners.mark))) == expected
+  // In a weave, the four crossings around an empty square would also join up as four corners.
+  for diagram in [Grid.random(size, seed), Grid.random(size, seed).woven()] {
+    expected = diagram.written()
+    for page in pages_with_blanks(diagram, seed) {
+      for corners in Corners.all {
+        if diagram.has_lookalike(page, corners.mark) { continue }
+        expect written(code_of(page.replace("+", corners.mark))) == expected
+      }
     }
   }
 }
