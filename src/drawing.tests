@@ -152,6 +152,10 @@ test "a stray character is reported before a bad corner, and that before a loose
   expect_fault(["  -", "", "-"], :loose_end, 1, 3)
 }
 
+test "a stray dash beside a corner is the fault, though the two could be the ends of a gap" {
+  expect_fault(["- --+", "  | |", "  +-+"], :loose_end, 1, 1)
+}
+
 test "a column counts characters, and not bytes" {
   expect_fault(["\u{feff}\u{a0}\u{a0}x"], :unknown_mark, 1, 3)
 }
