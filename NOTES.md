@@ -4,7 +4,25 @@
 - SPEC.md doesn't say how a strand turns, or how wide a gap may be. README.md gives the format that
   was chosen. A drawing that doesn't fit it is refused, and never guessed at.
 - A typo that makes another correct drawing isn't a broken drawing, and can't be refused. Typing `-`
-  for the `|` on top of a crossing switches that crossing, and may give another knot.
+  for the `|` on top of a crossing switches that crossing, and may give another knot. A file that's
+  cut short between two loops just has fewer loops.
+- Should a drawing have to keep to one style of corner? Styles may be mixed today, so `-- |-` can be
+  a gap or two corners, and a slip beside such a gap can give another link with no warning. Without
+  its last line this Hopf link is read as a plain loop, and one dropped space can do as much. One
+  style would refuse these, but also a good drawing with one `+` left out.
+
+      +-----+
+      | +-+ |
+      | | | |
+      +-- |-+
+        +-+
+
+- Should a page that can be read in two ways be refused? If its corners are `-` or `|`, a ring of
+  crossings that look just like them is read as corners, with no warning. Refusing it would also
+  refuse real corners that face each other across a strand. Corners of `+` are never in doubt.
+- Should a gap be allowed to begin with a blank right at a corner, as in `+ | -`, and a `+` to join
+  the next `+` directly? Both are refused, since the corner doesn't show which way it turns. The
+  first is easy to type when strands are only two lines apart.
 - A drawing has no arrows, yet the sign of a crossing between two loops depends on their directions.
   Each loop is followed to the right from its top left corner, and a comparison ignores the signs of
   linking numbers.
@@ -32,5 +50,7 @@
   then with the bars and then with both, and the first reading that joins up is used. If none does,
   the fault is reported from the one with the fewest loose ends.
 - A strand may go under another straight after a `+`, unless strands run past both sides of the `+`.
+- A `>` that comes before a line's first mark counts as a blank, so a quote has to be as wide on each
+  line. It's never an arrow.
 - CR LF line ends, a byte-order mark and no-break spaces are accepted.
 - Only one of the drawings that `compare` reads can be standard input.
