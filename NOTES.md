@@ -1,15 +1,27 @@
 # Notes
 
 ## Open questions
-- SPEC.md doesn't say how a strand turns, or how wide a gap may be. README.md gives the format that
-  was chosen. A drawing that doesn't fit it is refused, and never guessed at.
-- A typo that makes another correct drawing isn't a broken drawing, and can't be refused. Typing `-`
+None.
+
+## Rules that must always hold
+1. Every crossing is visited exactly twice, once over and once under.
+2. Removing a twist never changes the coloring count or the Jones polynomial.
+3. Two drawings of the same knot or link are never called different, whichever way their loops happen
+   to be followed, and even if only one is too large for the Jones polynomial. A mirror image may be
+   another knot.
+4. Matching counts or polynomials are never presented as proof that two knots are the same.
+5. The signs, linking numbers and coloring count are exactly those of the drawing, however large. So
+   is the Jones polynomial, of any drawing that's within its limit.
+6. A broken drawing is refused, with the place that's wrong, and never read as some other knot.
+
+## Other rules
+- A drawing that doesn't fit the format in README.md is refused, and never guessed at.
+- A typo that makes another correct drawing isn't a broken drawing, and isn't refused. Typing `-`
   for the `|` on top of a crossing switches that crossing, and may give another knot. A file that's
   cut short between two loops just has fewer loops.
-- Should a drawing have to keep to one style of corner? Styles may be mixed today, so `-- |-` can be
-  a gap or two corners, and a slip beside such a gap can give another link with no warning. Without
-  its last line this Hopf link is read as a plain loop, and one dropped space can do as much. One
-  style would refuse these, but also a good drawing with one `+` left out.
+- Corner styles may be mixed in one drawing. So `-- |-` can be a gap or two corners, and a slip
+  beside such a gap can give another link with no warning. Without its last line this Hopf link is
+  read as a plain loop.
 
       +-----+
       | +-+ |
@@ -17,29 +29,21 @@
       +-- |-+
         +-+
 
-- Should a page that can be read in two ways be refused? If its corners are `-` or `|`, a ring of
-  crossings that look just like them is read as corners, with no warning. Refusing it would also
-  refuse real corners that face each other across a strand. Corners of `+` are never in doubt.
-- Should a gap be allowed to begin with a blank right at a corner, as in `+ | -`, and a `+` to join
-  the next `+` directly? Both are refused, since the corner doesn't show which way it turns. The
-  first is easy to type when strands are only two lines apart.
-- A drawing has no arrows, yet the sign of a crossing between two loops depends on their directions.
-  Each loop is followed to the right from its top left corner, and a comparison ignores the signs of
-  linking numbers.
-- "Simple twists" is taken to mean Reidemeister I moves: a crossing that a loop visits twice in a
-  row.
-- The coloring count includes the three colorings that use one color, so a plain loop has 3 and a
-  trefoil has 9.
-
-## Rules that must always hold
-1. Every crossing is visited exactly twice, once over and once under.
-2. Removing a twist never changes the coloring count.
-3. Two drawings of the same knot are never called different.
-4. Matching counts are never presented as proof that two knots are the same.
-5. The signs, linking numbers and coloring count are exactly those of the drawing, however large.
-6. A broken drawing is refused, with the place that's wrong, and never read as some other knot.
-
-## Other rules
+- A page that can be read in two ways isn't refused, and means what its first reading says (see
+  below). If its corners are `-` or `|`, a ring of crossings that look just like them is read as
+  corners, with no warning. Corners of `+` are never in doubt.
+- `+ | -` and `++` are refused, since the corner doesn't show which way it turns.
+- A drawing has no arrows, so each loop is followed to the right from its top left corner. `show` and
+  `jones` use those directions. `compare` ignores the signs of linking numbers, and multiplies each
+  Jones polynomial by t^(-3L/2), where L is the sum of that drawing's linking numbers.
+- A simple twist is a Reidemeister I move: a crossing that a loop visits twice in a row.
+- The coloring count includes the three colorings that use one color.
+- A drawing is too large for the Jones polynomial if it has more than 20 loops, or more than 100
+  crossings left after `simplify`. `jones` then exits with 4, and its error gives both counts and
+  both limits. `compare` then works out neither polynomial, and judges by the other properties.
+- Within that limit a polynomial takes under ten seconds, and 20 crossings feel instant.
+- `compare` says that two drawings may be mirror images just when their polynomials are the only
+  difference, and one is the other with 1/t for t.
 - Only the first fault in a drawing is reported. Stray characters come first, then bad corners, and
   then loose ends and bad gaps, each in reading order. A gap takes its turn at the strand's end just
   before it. Columns count characters, from 1.
