@@ -1,0 +1,58 @@
+// Polynomials in t, whose powers may be negative or halves. Every power here is counted in halves,
+// so 3 stands for t^(3/2) and -2 for t^-1.
+
+// The coefficients of the powers from `lowest` up. There are no zeros at either end, so `==`
+// compares values.
+pub type Polynomial { pub readonly lowest: Int, pub readonly coefficients: List<i128> }
+
+pub fn Polynomial.of(lowest: Int, take coefficients: List<i128>) -> Polynomial {
+  first = coefficients.find_where(coefficient => coefficient != 0)
+    else return Polynomial { lowest: 0, coefficients: [] }
+
+  while coefficients.last() == 0 { _ = coefficients.pop() }
+  coefficients.remove_range(0, first)
+  Polynomial { lowest: lowest + first, coefficients }
+}
+
+pub fn Polynomial.one() -> Polynomial { Polynomial { lowest: 0, coefficients: [1] } }
+
+pub fn Polynomial.highest(self) -> Int { @lowest + @coefficients.size - 1 }
+
+// Multiplies by a power of t.
+pub fn Polynomial.shifted(take self, halves: Int) -> Polynomial {
+  Polynomial.of(@lowest + halves, @coefficients)
+}
+
+// Puts 1/t for t.
+pub fn Polynomial.mirrored(self) -> Polynomial {
+  Polynomial.of(-@highest(), @coefficients.reversed())
+}
+
+// Writes the terms in rising order, as in "-t^-4 + 3 - 2t^(1/2)".
+pub Polynomial is Shown {
+  fn text(self) -> Text {
+    if @coefficients.is_empty() { return "0" }
+
+    var written = ""
+    for at, coefficient in @coefficients {
+      if coefficient == 0 { continue }
+      if at > 0 {
+        written.add(if coefficient < 0 { " - " } else { " + " })
+      } else if coefficient < 0 {
+        written.add("-")
+      }
+
+      written.add(term_text(coefficient.abs(), @lowest + at))
+    }
+
+    written
+  }
+}
+
+fn term_text(coefficient: i128, halves: Int) -> Text {
+  if halves == 0 { return "{coefficient}" }
+
+  factor = if coefficient == 1 { "t" } else { "{coefficient}t" }
+  if halves == 2 { return factor }
+  if halves % 2 == 0 { "{factor}^{halves / 2}" } else { "{factor}^({halves}/2)" }
+}
