@@ -160,7 +160,7 @@ pub fn Grid.loops(self) -> List<List<Pass>> {
 }
 
 // The cross product of the upper strand's direction and the lower one's.
-fn sign_at(loops: [List<Pass>], place: (Int, Int)) -> Int {
+pub fn sign_at(loops: [List<Pass>], place: (Int, Int)) -> Int {
   here = loops.flat_map(passes => passes.filter(pass => pass.place == place))
   (over, under) = if here[0].is_over { (here[0], here[1]) } else { (here[1], here[0]) }
   over.east * under.north - over.north * under.east

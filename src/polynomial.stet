@@ -18,6 +18,24 @@ pub fn Polynomial.one() -> Polynomial { Polynomial { lowest: 0, coefficients: [1
 
 pub fn Polynomial.highest(self) -> Int { @lowest + @coefficients.size - 1 }
 
+pub fn Polynomial.coefficient(self, halves: Int) -> i128 {
+  if @lowest <= halves <= @highest() { @coefficients[halves - @lowest] } else { 0 }
+}
+
+// Multiplies each polynomial by its own power of t, and returns minus their sum.
+pub fn negated_sum(
+  first: Polynomial,
+  first_shift: Int,
+  second: Polynomial,
+  second_shift: Int,
+) -> Polynomial {
+  lowest = min(first.lowest + first_shift, second.lowest + second_shift)
+  highest = max(first.highest() + first_shift, second.highest() + second_shift)
+  Polynomial.of(lowest, List.filled_by(highest + 1 - lowest, at => {
+    -first.coefficient(lowest + at - first_shift) - second.coefficient(lowest + at - second_shift)
+  }))
+}
+
 // Multiplies by a power of t.
 pub fn Polynomial.shifted(take self, halves: Int) -> Polynomial {
   Polynomial.of(@lowest + halves, @coefficients)

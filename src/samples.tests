@@ -1,6 +1,8 @@
 // The drawings that come with the program, and shorthands for tests.
 import ./code { Code }
 import ./drawing
+import ./polynomial { Polynomial }
+import ./skein { Terms }
 import ./trace
 
 const unknot_file: [u8] = embed "../drawings/unknot.txt"
@@ -30,4 +32,14 @@ pub fn code_of(text: Str) -> Code { trace.follow_loops(drawing.read(text)).code 
 // Writes all of a code on one line, with a slash between loops.
 pub fn written(traced: Code) -> Text {
   List.filled_by(traced.loops.size, index => traced.loop_text(index)).join(" / ")
+}
+
+// Puts a polynomial in the model's form.
+pub fn terms_of(found: Polynomial) -> Terms {
+  var terms = Terms()
+  for at, coefficient in found.coefficients {
+    if coefficient != 0 { terms[found.lowest + at] = coefficient }
+  }
+
+  terms
 }
