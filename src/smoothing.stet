@@ -6,7 +6,9 @@
 // - for each crossing with sign s, -t^(s/2) if it's smoothed along and -t^s if it's smoothed
 //   against
 // - for each loop but one, -t^(1/2) - t^(-1/2)
+import arrays
 import ./code { Code, Sign, Visit }
+import ./planning
 import ./polynomial { Polynomial, negated_sum }
 
 // Crossing c has the ends 4c to 4c + 3.
@@ -54,8 +56,19 @@ fn ends_of(visit: Visit, crossings: Set<Size>) -> (End, End) {
 // The coefficients fit in an i128. With c crossings and n loops, their absolute values add up to no
 // more than 2^(c + n) at any stage, by Thistlethwaite's expansion over spanning trees.
 pub fn Diagram.jones_polynomial(self) -> Polynomial {
-  order = List.filled_by(@signs.size, crossing => Size(crossing))
-  without_one_loop(with_loops(sums(@signs, order, [@wiring])[0], @plain_loops))
+  without_one_loop(with_loops(sums(@signs, @quick_order(), [@wiring])[0], @plain_loops))
+}
+
+fn Diagram.quick_order(self) -> List<Size> {
+  neighbors = List.filled_by(@signs.size, crossing => {
+    arrays.map(
+      [over_in, over_out, under_in, under_out],
+      end => Size(@wiring[4 * crossing + end] / 4),
+    )
+  })
+
+  turns = planning.turns(neighbors)
+  List.filled_by(@signs.size, crossing => Size(crossing)).sorted_by(crossing => turns[crossing])
 }
 
 // Returns each wiring's sum over the ways to smooth these crossings, with a factor for every loop.
