@@ -1,6 +1,6 @@
 // These tests run the real main on a simulated machine.
 import server/scenarios { CommandResult, run_command, write_file }
-import ./samples { Sample }
+import ./samples { Sample, loops_apart }
 
 // Runs commands on a machine that has a file for each sample.
 fn with_samples(scene: fn()) {
@@ -70,6 +70,94 @@ test "simplify removes a twist, and keeps the other crossings' numbers" with sce
   })
 }
 
+test "jones prints a knot's polynomial, its determinant and the crossings that it needs"
+    with scenarios {
+  with_samples(() => {
+    write_file(
+      "curled",
+      """
+        +-------+   +---+
+        |       |   |   |
+        |   +---|-------+
+        |   |   |   |
+        |   |   +---|---+
+        |   |       |   |
+        +---|-------+   |
+            |           |
+            +-----------+
+        """,
+    )
+    expect run_command("jones " + each("trefoil", "twisted_trefoil", "curled")) == printed([
+      "Jones polynomial: t + t^3 - t^4",
+      "Determinant: 3",
+      "Crossings needed: at least 3",
+    ])
+    expect run_command("jones unknot")
+      == printed(["Jones polynomial: 1", "Determinant: 1", "Crossings needed: at least 0"])
+  })
+}
+
+test "jones gives no count of crossings for a link" with scenarios {
+  with_samples(() => {
+    quoted = Sample.hopf.drawn().lines().map(line => "> {line}\n").join("")
+    expect run_command("jones -", input: quoted)
+      == printed(["Jones polynomial: -t^(-5/2) - t^(-1/2)", "Determinant: 2"])
+    expect run_command("jones -", input: loops_apart(2))
+      == printed(["Jones polynomial: -t^(-1/2) - t^(1/2)", "Determinant: 0"])
+  })
+}
+
+test "jones is exact on a weave of 100 crossings" with scenarios {
+  with_samples(() => {
+    expect run_command("jones weave") == printed([
+      "Jones polynomial: t^20 - 40t^21 + 820t^22 - 11440t^23 + 121850t^24 - 1054768t^25"
+        + " + 7717776t^26 - 49041927t^27 + 276027959t^28 - 1396963753t^29 + 6433013276t^30"
+        + " - 27214690233t^31 + 106606315527t^32 - 389247737943t^33 + 1332200299858t^34"
+        + " - 4294387570621t^35 + 13092594009207t^36 - 37889007525595t^37 + 104409058579414t^38"
+        + " - 274731861718355t^39 + 691978164954245t^40 - 1671985234126987t^41"
+        + " + 3882994525172135t^42 - 8682395182174815t^43 + 18720278219709768t^44"
+        + " - 38973830688259961t^45 + 78441191154710801t^46 - 152787723410210842t^47"
+        + " + 288280323567765672t^48 - 527331523657637074t^49 + 935856989326559435t^50"
+        + " - 1612372837127325018t^51 + 2698275634761457160t^52 - 4388041259927365126t^53"
+        + " + 6937193179113681155t^54 - 10664961490052275079t^55 + 15947825273625104255t^56"
+        + " - 23199943704490838131t^57 + 32837218492717483942t^58 - 45223707819674518583t^59"
+        + " + 60602431896619829190t^60 - 79017006937134613855t^61 + 100235284841778662206t^62"
+        + " - 123690083189099918927t^63 + 148453741282672601633t^64 - 173261341586494290649t^65"
+        + " + 196591316845245790443t^66 - 216802206726275605703t^67 + 232312191776238844651t^68"
+        + " - 241796466524969110539t^69 + 244369735678234047439t^70 - 239719868939451429085t^71"
+        + " + 228165316561871428558t^72 - 210622451809079305631t^73 + 188486636069429629045t^74"
+        + " - 163448169384583403149t^75 + 137276932206893079612t^76 - 111614233468031811361t^77"
+        + " + 87806203983456665625t^78 - 66801573826558552289t^79 + 49121334626008624221t^80"
+        + " - 34892834525749183965t^81 + 23929902319006683735t^82 - 15835658193108850241t^83"
+        + " + 10105790715564441654t^84 - 6215681803110885819t^85 + 3682422403970970471t^86"
+        + " - 2100114672131481312t^87 + 1152258869892909657t^88 - 607827732747362650t^89"
+        + " + 308070120011143628t^90 - 149919276958353010t^91 + 69997670133891224t^92"
+        + " - 31331342834133228t^93 + 13432520858810228t^94 - 5510419891753652t^95"
+        + " + 2160554012252628t^96 - 808588871056844t^97 + 288409112185477t^98 - 97866339712447t^99"
+        + " + 31527636669599t^100 - 9618643531491t^101 + 2771024561813t^102 - 751245715115t^103"
+        + " + 190885403743t^104 - 45238334519t^105 + 9941523674t^106 - 2011583558t^107"
+        + " + 371514376t^108 - 61946088t^109 + 9194828t^110 - 1192495t^111 + 131681t^112"
+        + " - 11919t^113 + 832t^114 - 40t^115 + t^116",
+      "Determinant: 3544863978266468352000",
+    ])
+  })
+}
+
+test "jones exits with 4 for a drawing that's too large" with scenarios {
+  with_samples(() => {
+    limit = "left after simplify, and the limit is 20 loops and 100 crossings"
+    write_file("many", loops_apart(21))
+    expect run_command("jones many") == refused(
+      4,
+      "many: too large for the Jones polynomial: it has 21 loops and 0 crossings {limit}",
+    )
+    expect run_command("jones -", input: Sample.twisted_trefoil.drawn().repeat(34)) == refused(
+      4,
+      "standard input: too large for the Jones polynomial: it has 34 loops and 102 crossings {limit}",
+    )
+  })
+}
+
 test "compare says which counts prove two drawings different" with scenarios {
   with_samples(() => {
     expect run_command("compare trefoil -", input: Sample.unknot.drawn()) == printed([
@@ -103,6 +191,7 @@ test "a bad drawing exits with 1, and says where it's wrong" with scenarios {
     expect run_command("show open")
       == refused(1, "open: line 1, column 3: the strand stops here, and nothing carries it on")
     expect run_command("compare trefoil open") == run_command("show open")
+    expect run_command("jones open") == run_command("show open")
     write_file("binary", [u8(' '), 0xff])
     expect run_command("show binary")
       == refused(1, "binary: line 1, column 2: a drawing can only have -, |, + and spaces")
@@ -113,6 +202,7 @@ test "a bad drawing exits with 1, and says where it's wrong" with scenarios {
 test "a missing file or a wrong command line exits with 2" with scenarios {
   with_samples(() => {
     expect run_command("show absent") == refused(2, "absent: no such file or folder")
+    expect run_command("jones absent") == run_command("show absent")
     expect run_command("compare - -") == refused(2, "only one drawing can be standard input")
     expect run_command("show").exit_code == 2
     expect run_command("untie hopf").exit_code == 2

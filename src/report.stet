@@ -2,6 +2,7 @@
 import ./code { Code, coloring_count }
 import ./coloring
 import ./compare { Invariants, Property, Verdict }
+import ./jones { Untwisted }
 import ./linking
 import ./trace { Tracing }
 
@@ -73,6 +74,13 @@ fn linking_section(traced: Code) -> Text {
 
   if pairs.size < loop_count * (loop_count - 1) / 2 { section.add("  loops that don't cross: 0\n") }
   section
+}
+
+pub fn jones_polynomial(untwisted: Untwisted) -> Text {
+  found = untwisted.polynomial()
+  report = "Jones polynomial: {found}\nDeterminant: {jones.determinant(found)}\n"
+  if untwisted.loop_count() > 1 { return report }
+  report + "Crossings needed: at least {jones.crossings_needed(found)}\n"
 }
 
 pub fn comparison(first: Invariants, second: Invariants) -> Text {

@@ -11,8 +11,9 @@ const twisted_trefoil_file: [u8] = embed "../drawings/twisted-trefoil.txt"
 const figure_eight_file: [u8] = embed "../drawings/figure-eight.txt"
 const hopf_file: [u8] = embed "../drawings/hopf.txt"
 const borromean_file: [u8] = embed "../drawings/borromean.txt"
+const weave_file: [u8] = embed "../drawings/weave.txt"
 
-pub type Sample = unknot | trefoil | twisted_trefoil | figure_eight | hopf | borromean
+pub type Sample = unknot | trefoil | twisted_trefoil | figure_eight | hopf | borromean | weave
 
 pub fn Sample.drawn(self) -> Text {
   match self {
@@ -22,12 +23,18 @@ pub fn Sample.drawn(self) -> Text {
     :figure_eight => figure_eight_file.utf8_lossy()
     :hopf => hopf_file.utf8_lossy()
     :borromean => borromean_file.utf8_lossy()
+    :weave => weave_file.utf8_lossy()
   }
 }
 
 pub fn Sample.code(self) -> Code { code_of(@drawn()) }
 
 pub fn code_of(text: Str) -> Code { trace.follow_loops(drawing.read(text)).code }
+
+// Plain loops, side by side.
+pub fn loops_apart(count: Size) -> Text {
+  ["+-+ ", "| | ", "+-+ "].map(line => "{line.repeat(count).trim_end()}\n").join("")
+}
 
 // Writes all of a code on one line, with a slash between loops.
 pub fn written(traced: Code) -> Text {

@@ -1,0 +1,48 @@
+// The Jones polynomial of a code that's within the limit, and what can be read from it.
+import ./code { Code }
+import ./polynomial { Polynomial }
+import ./smoothing { Diagram }
+
+// The planner's sets and the sum's coefficients have 128 bits, so both depend on these limits.
+const max_loops = 20
+const max_crossings = 100
+
+// Twists aren't counted among the crossings.
+pub data TooLarge { loops: Size, crossings: Int }
+
+pub TooLarge is Shown {
+  fn text(self) -> Text {
+    "too large for the Jones polynomial: it has {size_text(@loops, @crossings)} left after "
+      + "simplify, and the limit is {size_text(max_loops, max_crossings)}"
+  }
+}
+
+fn size_text(loops: Int, crossings: Int) -> Text {
+  "{loops} {if loops == 1 { "loop" } else { "loops" }} and {crossings} crossings"
+}
+
+// A code without its twists, which is within the limit.
+pub type Untwisted { code: Code }
+
+// This is quick for a code of any size.
+pub fn Untwisted.of(take traced: Code) -> Untwisted {
+  traced.remove_twists()
+  (loops, crossings) = (traced.loops.size, traced.loops.sum(visits => visits.size) / 2)
+  if loops > max_loops or crossings > max_crossings { fail TooLarge { loops, crossings } }
+  Untwisted { code: traced }
+}
+
+pub fn Untwisted.loop_count(self) -> Size { @code.loops.size }
+
+pub fn Untwisted.polynomial(self) -> Polynomial { Diagram.of(@code).jones_polynomial() }
+
+// The absolute value at t = -1. A Jones polynomial's powers are all whole or all halves, so that's
+// the sum of its coefficients with alternating signs.
+pub fn determinant(jones: Polynomial) -> i128 {
+  var total = i128(0)
+  for at in 0..jones.coefficients.size by 2 { total = jones.coefficients[at] - total }
+  total.abs()
+}
+
+// No drawing of a knot has fewer crossings than its highest power minus its lowest.
+pub fn crossings_needed(jones: Polynomial) -> Int { (jones.highest() - jones.lowest) / 2 }

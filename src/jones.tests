@@ -1,0 +1,44 @@
+import ./model { Grid, GridSize }
+import ./plat { Plat, Step }
+import ./samples { Sample, code_of, loops_apart, terms_of }
+import ./skein { Link }
+
+fn jones_of(page: Str) -> Polynomial { Untwisted.of(code_of(page)).polynomial() }
+
+// Two strands that wind around each other, and then have some curls.
+fn wound(crossings: Size, curls: Size) -> Text {
+  steps = List.filled(crossings, Step.swap(1, true)) + List.filled(curls, Step.curl(0, true))
+  Plat { strands: 4, steps }.drawn()
+}
+
+test "20 loops are within the limit, and 21 aren't" {
+  expect terms_of(jones_of(loops_apart(20))).get(1) == -92_378
+  expect jones_of(loops_apart(21)) fails TooLarge { loops: 21, crossings: 0 }
+}
+
+test "100 crossings are within the limit, and 101 aren't, with or without twists" {
+  curls = each(0, 200)
+  expect determinant(jones_of(wound(100, curls))) == 100
+  expect crossings_needed(jones_of(wound(99, curls))) == 99
+  expect jones_of(wound(101, curls)) fails TooLarge { loops: 1, crossings: 101 }
+}
+
+test "the determinants of well-known knots and links" {
+  samples: List<Sample> = [:unknot, :hopf, :trefoil, :figure_eight, :borromean]
+  expect samples.map(sample => determinant(jones_of(sample.drawn()))) == [1, 2, 3, 5, 16]
+}
+
+test "the determinant and the crossings needed are the model's" (size: GridSize, seed: u64) {
+  diagram = Grid.random(size, seed).woven()
+  (found, terms) = (jones_of(diagram.drawn()), Link.of(diagram).jones())
+
+  // At t = -1, t^(1/2) is i. These are the totals of 1, i, -1 and -i.
+  var totals = [i128(0); 4]
+  for halves, coefficient in terms { totals[halves.floor_mod(4)] += coefficient }
+  (real, imaginary) = (totals[0] - totals[2], totals[1] - totals[3])
+  expect determinant(found) >= 0
+  expect determinant(found) * determinant(found) == real * real + imaginary * imaginary
+
+  powers = terms.keys().sorted()
+  expect 2 * crossings_needed(found) == powers[powers.size - 1] - powers[0]
+}
