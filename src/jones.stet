@@ -1,5 +1,6 @@
 // The Jones polynomial of a code that's within the limit, and what can be read from it.
 import ./code { Code }
+import ./linking
 import ./polynomial { Polynomial }
 import ./smoothing { Diagram }
 
@@ -35,6 +36,12 @@ pub fn Untwisted.of(take traced: Code) -> Untwisted {
 pub fn Untwisted.loop_count(self) -> Size { @code.loops.size }
 
 pub fn Untwisted.polynomial(self) -> Polynomial { Diagram.of(@code).jones_polynomial() }
+
+// Turning a loop around changes the polynomial by a power of t, and the linking numbers with it.
+// This is the same whichever way the loops are followed.
+pub fn Untwisted.polynomial_without_directions(self) -> Polynomial {
+  @polynomial().shifted(-3 * linking.numbers(@code).sum(pair => pair.number))
+}
 
 // The absolute value at t = -1. A Jones polynomial's powers are all whole or all halves, so that's
 // the sum of its coefficients with alternating signs.

@@ -2,7 +2,7 @@
 import cli
 import io
 import system
-import ./compare { Invariants }
+import ./compare { Comparison }
 import ./drawing
 import ./jones { Untwisted }
 import ./report
@@ -61,7 +61,7 @@ fn run(command: Command) {
         fail Failure { exit_code: bad_request, message: "only one drawing can be standard input" }
       }
 
-      report.comparison(Invariants.of(load(first).code), Invariants.of(load(second).code))
+      report.comparison(Comparison.of(load(first).code, load(second).code))
     }
   }
 

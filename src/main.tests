@@ -163,24 +163,128 @@ test "compare says which counts prove two drawings different" with scenarios {
     expect run_command("compare trefoil -", input: Sample.unknot.drawn()) == printed([
       "Loops: 1 versus 1",
       "Three-colorings: 9 versus 3",
-      "Different: the coloring counts prove that neither can be deformed into the other.",
+      "Jones polynomial: t + t^3 - t^4 versus 1",
+      "Different: the coloring counts and Jones polynomials prove that neither can be deformed into the other.",
     ])
     expect run_command("compare hopf borromean") == printed([
       "Loops: 2 versus 3",
       "Three-colorings: 3 versus 3",
       "Linking numbers, without signs or zeros: 1 versus none",
-      "Different: the loop counts and linking numbers prove that neither can be deformed into "
-        + "the other.",
+      "Jones polynomial, without directions: -t^-1 - t versus -t^-3 + 3t^-2 - 2t^-1 + 4 - 2t + 3t^2 - t^3",
+      "Different: the loop counts, linking numbers and Jones polynomials prove that neither can be deformed into the other.",
+    ])
+  })
+}
+
+test "compare tells the figure-eight from a plain loop" with scenarios {
+  with_samples(() => {
+    expect run_command("compare figure_eight unknot") == printed([
+      "Loops: 1 versus 1",
+      "Three-colorings: 3 versus 3",
+      "Jones polynomial: t^-2 - t^-1 + 1 - t + t^2 versus 1",
+      "Different: the Jones polynomials prove that neither can be deformed into the other.",
+    ])
+  })
+}
+
+test "compare tells a trefoil from its mirror image" with scenarios {
+  with_samples(() => {
+    expect run_command("compare trefoil mirrored_trefoil") == printed([
+      "Loops: 1 versus 1",
+      "Three-colorings: 9 versus 9",
+      "Jones polynomial: t + t^3 - t^4 versus -t^-4 + t^-3 + t^-1",
+      "Different: the Jones polynomials prove that neither can be deformed into the other.",
+      "They may be mirror images, but this doesn't prove it.",
+    ])
+  })
+}
+
+test "compare lists all four reasons" with scenarios {
+  with_samples(() => {
+    expect run_command("compare trefoil hopf") == printed([
+      "Loops: 1 versus 2",
+      "Three-colorings: 9 versus 3",
+      "Linking numbers, without signs or zeros: none versus 1",
+      "Jones polynomial, without directions: t + t^3 - t^4 versus -t^-1 - t",
+      "Different: the loop counts, coloring counts, linking numbers and Jones polynomials prove that neither can be deformed into the other.",
     ])
   })
 }
 
 test "compare never says that two drawings are the same" with scenarios {
   with_samples(() => {
-    expect run_command("compare unknot " + each("figure_eight", "unknot")) == printed([
+    (name, polynomial) = each(("unknot", "1"), ("figure_eight", "t^-2 - t^-1 + 1 - t + t^2"))
+    expect run_command("compare {name} {name}") == printed([
       "Loops: 1 versus 1",
       "Three-colorings: 3 versus 3",
+      "Jones polynomial: {polynomial} versus {polynomial}",
       "Inconclusive: these counts match, but different knots can share them.",
+    ])
+  })
+}
+
+test "compare ignores which way the loops were followed" with scenarios {
+  with_samples(() => {
+    write_file(
+      "a",
+      """
+              +------+
+              |      |
+            +-|--+   |
+            | |  |   |
+            | |  |   |
+        +---|-+  |   |
+        |   |    |   |
+        | +------+   |
+        | | |        |
+        | | |        |
+        | | |        |
+        +-|----------+
+          | |
+          | |
+          | |
+          +-+
+        """,
+    )
+    write_file(
+      "b",
+      """
+            +-----+
+            |     |
+        +-------+ |
+        |   |   | |
+        +---|---|----+
+            |   | |  |
+            |   | +----+
+            |   |    | |
+            |   |    | |
+            |   +----+ |
+            |          |
+            |          |
+            |          |
+            +----------+
+        """,
+    )
+    expect run_command("jones a").stdout != run_command("jones b").stdout
+    polynomial = "-t^(-5/2) + t^(-3/2) - t^(-1/2) - t^(3/2)"
+    expect run_command("compare a b") == printed([
+      "Loops: 2 versus 2",
+      "Three-colorings: 3 versus 3",
+      "Linking numbers, without signs or zeros: 2 versus 2",
+      "Jones polynomial, without directions: {polynomial} versus {polynomial}",
+      "Inconclusive: these counts match, but different knots can share them.",
+    ])
+  })
+}
+
+test "compare judges by the other properties if a drawing is too large" with scenarios {
+  with_samples(() => {
+    expect run_command("compare - hopf", input: loops_apart(21)) == printed([
+      "Loops: 21 versus 2",
+      "Three-colorings: 10460353203 versus 3",
+      "Linking numbers, without signs or zeros: none versus 1",
+      "Jones polynomial: not worked out, as a drawing is too large",
+      "Different: the loop counts, coloring counts and linking numbers prove that neither can be deformed into the other.",
     ])
   })
 }

@@ -1,9 +1,10 @@
 // The text that each command prints.
 import ./code { Code, coloring_count }
 import ./coloring
-import ./compare { Invariants, Property, Verdict }
+import ./compare { Comparison, Invariants, Property, Verdict }
 import ./jones { Untwisted }
 import ./linking
+import ./polynomial { Polynomial }
 import ./trace { Tracing }
 
 pub fn describe(tracing: Tracing) -> Text {
@@ -83,19 +84,39 @@ pub fn jones_polynomial(untwisted: Untwisted) -> Text {
   report + "Crossings needed: at least {jones.crossings_needed(found)}\n"
 }
 
-pub fn comparison(first: Invariants, second: Invariants) -> Text {
-  claim if first == second {
+pub fn comparison(compared: Comparison) -> Text {
+  claim if compared.is_match() {
     result.ends_with("\nInconclusive: these counts match, but different knots can share them.\n")
   }
 
+  (first, second) = (compared.first, compared.second)
+  has_several_loops = first.loop_count > 1 or second.loop_count > 1
   var report = "Loops: {first.loop_count} versus {second.loop_count}\n"
   report.add("Three-colorings: {first.colorings.decimal()} versus {second.colorings.decimal()}\n")
-  if first.loop_count > 1 or second.loop_count > 1 {
+  if has_several_loops {
     report.add("Linking numbers, without signs or zeros: ")
     report.add("{windings_text(first)} versus {windings_text(second)}\n")
   }
 
-  report + verdict_line(compare.judge(first, second))
+  report.add(polynomials_line(compared.polynomials, has_several_loops))
+  report.add(verdict_line(compared.judge()))
+  if compared.suggests_mirror_images() {
+    report.add("They may be mirror images, but this doesn't prove it.\n")
+  }
+
+  report
+}
+
+fn polynomials_line(polynomials: (Polynomial, Polynomial)?, has_several_loops: Bool) -> Text {
+  (first, second) =
+    polynomials else return "Jones polynomial: not worked out, as a drawing is too large\n"
+  label = if has_several_loops {
+    "Jones polynomial, without directions"
+  } else {
+    "Jones polynomial"
+  }
+
+  "{label}: {first} versus {second}\n"
 }
 
 fn windings_text(invariants: Invariants) -> Text {
@@ -106,15 +127,22 @@ fn windings_text(invariants: Invariants) -> Text {
 fn verdict_line(verdict: Verdict) -> Text {
   match verdict {
     :different(reasons) => {
-      listed = reasons.map(reason => plural(reason)).join(" and ")
+      listed = in_words(reasons.map(reason => plural(reason)))
       "Different: the {listed} prove that neither can be deformed into the other.\n"
     }
     :inconclusive => "Inconclusive: these counts match, but different knots can share them.\n"
   }
 }
 
+// Writes a list as "a", "a and b" or "a, b and c".
+fn in_words(items: [Str]) -> Text {
+  if items.size <= 2 { return items.join(" and ") }
+  "{items[..items.size - 1].join(", ")} and {items[items.size - 1]}"
+}
+
 table plural(property: Property) -> Str {
-  :loop_count => "loop counts"
-  :colorings  => "coloring counts"
-  :windings   => "linking numbers"
+  :loop_count  => "loop counts"
+  :colorings   => "coloring counts"
+  :windings    => "linking numbers"
+  :polynomials => "Jones polynomials"
 }

@@ -8,18 +8,28 @@ import ./trace
 const unknot_file: [u8] = embed "../drawings/unknot.txt"
 const trefoil_file: [u8] = embed "../drawings/trefoil.txt"
 const twisted_trefoil_file: [u8] = embed "../drawings/twisted-trefoil.txt"
+const mirrored_trefoil_file: [u8] = embed "../drawings/mirrored-trefoil.txt"
 const figure_eight_file: [u8] = embed "../drawings/figure-eight.txt"
 const hopf_file: [u8] = embed "../drawings/hopf.txt"
 const borromean_file: [u8] = embed "../drawings/borromean.txt"
 const weave_file: [u8] = embed "../drawings/weave.txt"
 
-pub type Sample = unknot | trefoil | twisted_trefoil | figure_eight | hopf | borromean | weave
+pub type Sample =
+  | unknot
+  | trefoil
+  | twisted_trefoil
+  | mirrored_trefoil
+  | figure_eight
+  | hopf
+  | borromean
+  | weave
 
 pub fn Sample.drawn(self) -> Text {
   match self {
     :unknot => unknot_file.utf8_lossy()
     :trefoil => trefoil_file.utf8_lossy()
     :twisted_trefoil => twisted_trefoil_file.utf8_lossy()
+    :mirrored_trefoil => mirrored_trefoil_file.utf8_lossy()
     :figure_eight => figure_eight_file.utf8_lossy()
     :hopf => hopf_file.utf8_lossy()
     :borromean => borromean_file.utf8_lossy()
