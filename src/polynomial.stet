@@ -4,8 +4,43 @@
 // The coefficients of the powers from `lowest` up. There are no zeros at either end, so `==`
 // compares values.
 pub type Polynomial { pub readonly lowest: Int, pub readonly coefficients: List<i128> }
+  claim if @coefficients.is_empty() {
+    @lowest == 0
+  } else {
+    @coefficients[0] != 0 and @coefficients[@coefficients.size - 1] != 0
+  }
+
+// Claims range over these, since an Int would leave out the powers beyond 64 bits.
+pub spec data Power { halves: Int }
+
+// The coefficient of any power, for claims.
+pub spec fn Polynomial.at(self, halves: Int) -> Int { @coefficients.get(halves - @lowest) else 0 }
+
+// Two polynomials are never told apart by how they happen to be stored.
+pub proof fn equals_by_value(first: Polynomial, second: Polynomial) {
+  claim (first == second)
+    == every power: Power { first.at(power.halves) == second.at(power.halves) }
+
+  if every power: Power { first.at(power.halves) == second.at(power.halves) } {
+    prove first.at(first.lowest) == second.at(first.lowest)
+    prove first.at(second.lowest) == second.at(second.lowest)
+    prove first.at(first.lowest + first.coefficients.size - 1)
+      == second.at(first.lowest + first.coefficients.size - 1)
+    prove first.at(second.lowest + second.coefficients.size - 1)
+      == second.at(second.lowest + second.coefficients.size - 1)
+    prove first.lowest == second.lowest and first.coefficients.size == second.coefficients.size
+    prove every at in 0..first.coefficients.size {
+      first.at(first.lowest + at) == second.at(first.lowest + at)
+        and first.coefficients[at] == second.coefficients[at]
+    }
+  }
+}
 
 pub fn Polynomial.of(lowest: Int, take coefficients: List<i128>) -> Polynomial {
+  claim every power: Power {
+    result.at(power.halves) == ((old coefficients).get(power.halves - lowest) else 0)
+  }
+
   first = coefficients.find_where(coefficient => coefficient != 0)
     else return Polynomial { lowest: 0, coefficients: [] }
 
@@ -18,7 +53,7 @@ pub fn Polynomial.one() -> Polynomial { Polynomial { lowest: 0, coefficients: [1
 
 pub fn Polynomial.highest(self) -> Int { @lowest + @coefficients.size - 1 }
 
-pub fn Polynomial.coefficient(self, halves: Int) -> i128 {
+fn Polynomial.coefficient(self, halves: Int) -> i128 {
   if @lowest <= halves <= @highest() { @coefficients[halves - @lowest] } else { 0 }
 }
 
@@ -29,6 +64,11 @@ pub fn negated_sum(
   second: Polynomial,
   second_shift: Int,
 ) -> Polynomial {
+  claim every power: Power {
+    result.at(power.halves)
+      == -first.at(power.halves - first_shift) - second.at(power.halves - second_shift)
+  }
+
   lowest = min(first.lowest + first_shift, second.lowest + second_shift)
   highest = max(first.highest() + first_shift, second.highest() + second_shift)
   Polynomial.of(lowest, List.filled_by(highest + 1 - lowest, at => {
@@ -38,11 +78,17 @@ pub fn negated_sum(
 
 // Multiplies by a power of t.
 pub fn Polynomial.shifted(take self, halves: Int) -> Polynomial {
+  claim every power: Power {
+    result.at(power.halves) == (old self).at(power.halves - halves)
+  }
+
   Polynomial.of(@lowest + halves, @coefficients)
 }
 
 // Puts 1/t for t.
 pub fn Polynomial.mirrored(self) -> Polynomial {
+  claim every power: Power { result.at(power.halves) == @at(-power.halves) }
+
   Polynomial.of(-@highest(), @coefficients.reversed())
 }
 
