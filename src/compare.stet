@@ -3,7 +3,7 @@ import ./code { Code, coloring_count }
 import ./coloring
 import ./jones { TooLarge, Untwisted }
 import ./linking
-import ./polynomial { Polynomial }
+import ./polynomial { Polynomial, Power }
 
 // What stays the same however a link is drawn. Nothing may go in here that depends on the number of
 // crossings, the order of the loops or the way that each was followed.
@@ -34,6 +34,9 @@ pub data Comparison {
 }
 
 pub fn Comparison.of(take first: Code, take second: Code) -> Comparison {
+  claim (result.polynomials is not none)
+    == (Untwisted.of(old first) returns _ and Untwisted.of(old second) returns _)
+
   Comparison {
     first: Invariants.of(first),
     second: Invariants.of(second),
@@ -80,6 +83,12 @@ pub fn Comparison.judge(self) -> Verdict {
 
 // The polynomials are the only difference, and each is the other with 1/t for t.
 pub fn Comparison.suggests_mirror_images(self) -> Bool {
+  claim result
+    == (@judge() == :different([:polynomials])
+      and @polynomials is some((a, b))
+      and every power: Power { b.at(power.halves) == a.at(-power.halves) })
+
+  proof if @polynomials is some((a, b)) { polynomial.equals_by_value(a.mirrored(), b) }
   @first == @second and @polynomials is some((a, b)) and a != b and a.mirrored() == b
 }
 

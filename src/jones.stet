@@ -1,5 +1,5 @@
 // The Jones polynomial of a code that's within the limit, and what can be read from it.
-import ./code { Code }
+import ./code { Code, has_no_twist, untwists_to }
 import ./linking
 import ./polynomial { Polynomial }
 import ./smoothing { Diagram }
@@ -23,19 +23,30 @@ fn size_text(loops: Int, crossings: Int) -> Text {
 }
 
 // A code without its twists, which is within the limit.
-pub type Untwisted { code: Code }
+pub type Untwisted { pub readonly code: Code }
+  claim @code.loops.size <= 20 and @code.loops.sum(visits => visits.size) / 2 <= 100
 
 // This is quick for a code of any size.
 pub fn Untwisted.of(take traced: Code) -> Untwisted {
+  claim if succeeds {
+    result.code.signs == (old traced).signs
+      and result.code.loops.size == (old traced).loops.size
+      and every index, visits in result.code.loops {
+        untwists_to((old traced).loops[index], visits) and has_no_twist(visits)
+      }
+  }
+
   traced.remove_twists()
   (loops, crossings) = (traced.loops.size, traced.loops.sum(visits => visits.size) / 2)
   if loops > max_loops or crossings > max_crossings { fail TooLarge { loops, crossings } }
   Untwisted { code: traced }
 }
 
-pub fn Untwisted.loop_count(self) -> Size { @code.loops.size }
+pub fn Untwisted.polynomial(self) -> Polynomial {
+  claim Diagram.of(@code).has_polynomial(result)
 
-pub fn Untwisted.polynomial(self) -> Polynomial { Diagram.of(@code).jones_polynomial() }
+  Diagram.of(@code).jones_polynomial()
+}
 
 // Turning a loop around changes the polynomial by a power of t, and the linking numbers with it.
 // This is the same whichever way the loops are followed.

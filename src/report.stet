@@ -80,7 +80,7 @@ fn linking_section(traced: Code) -> Text {
 pub fn jones_polynomial(untwisted: Untwisted) -> Text {
   found = untwisted.polynomial()
   report = "Jones polynomial: {found}\nDeterminant: {jones.determinant(found)}\n"
-  if untwisted.loop_count() > 1 { return report }
+  if untwisted.code.loops.size > 1 { return report }
   report + "Crossings needed: at least {jones.crossings_needed(found)}\n"
 }
 
