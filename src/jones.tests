@@ -1,7 +1,7 @@
 import ./model { Grid, GridSize }
 import ./plat { Plat, Step }
 import ./samples { Sample, code_of, loops_apart, terms_of }
-import ./skein { Link }
+import ./skein { Link, combined }
 
 fn jones_of(page: Str) -> Polynomial { Untwisted.of(code_of(page)).polynomial() }
 
@@ -21,6 +21,21 @@ test "100 crossings are within the limit, and 101 aren't, with or without twists
   expect determinant(jones_of(wound(100, curls))) == 100
   expect crossings_needed(jones_of(wound(99, curls))) == 99
   expect jones_of(wound(101, curls)) fails TooLarge { loops: 1, crossings: 101 }
+}
+
+// Without its twists the weave has 9 loops and 96 crossings. A piece that lies apart from it
+// multiplies the polynomial by its own, and by -t^(1/2) - t^(-1/2).
+test "a drawing at both limits is exact" {
+  var expected = terms_of(jones_of(Sample.weave.drawn()))
+  for _ in 0..2 {
+    expected = combined([(-1, -5, expected), (-1, -1, expected)])
+  }
+
+  for _ in 0..9 { expected = combined([(-1, 1, expected), (-1, -1, expected)]) }
+
+  page = Sample.weave.drawn() + Sample.hopf.drawn().repeat(2)
+  expect terms_of(jones_of(page + loops_apart(7))) == expected
+  expect jones_of(page + loops_apart(8)) fails TooLarge { loops: 21, crossings: 100 }
 }
 
 test "the determinants of well-known knots and links" {
