@@ -88,7 +88,6 @@ pub fn Comparison.suggests_mirror_images(self) -> Bool {
       and @polynomials is some((a, b))
       and every power: Power { b.at(power.halves) == a.at(-power.halves) })
 
-  proof if @polynomials is some((a, b)) { polynomial.equals_by_value(a.mirrored(), b) }
   @first == @second and @polynomials is some((a, b)) and a != b and a.mirrored() == b
 }
 

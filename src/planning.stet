@@ -2,8 +2,8 @@
 // polynomial, but the work nearly doubles with each strand that runs between the smoothed crossings
 // and the rest.
 //
-// This is a beam search. Always taking the crossing that looks best isn't enough, even from the
-// best start: on some tangles of 100 crossings that cuts 40 strands, where 6 would do.
+// This is a beam search. Always taking the crossing that looks best can cut far more strands than
+// it has to, even from the best start, and so can a much narrower beam.
 
 const beam_width = 1000
 

@@ -20,20 +20,6 @@ pub spec fn Polynomial.at(self, halves: Int) -> Int { @coefficients.get(halves -
 pub proof fn equals_by_value(first: Polynomial, second: Polynomial) {
   claim (first == second)
     == every power: Power { first.at(power.halves) == second.at(power.halves) }
-
-  if every power: Power { first.at(power.halves) == second.at(power.halves) } {
-    prove first.at(first.lowest) == second.at(first.lowest)
-    prove first.at(second.lowest) == second.at(second.lowest)
-    prove first.at(first.lowest + first.coefficients.size - 1)
-      == second.at(first.lowest + first.coefficients.size - 1)
-    prove first.at(second.lowest + second.coefficients.size - 1)
-      == second.at(second.lowest + second.coefficients.size - 1)
-    prove first.lowest == second.lowest and first.coefficients.size == second.coefficients.size
-    prove every at in 0..first.coefficients.size {
-      first.at(first.lowest + at) == second.at(first.lowest + at)
-        and first.coefficients[at] == second.coefficients[at]
-    }
-  }
 }
 
 pub fn Polynomial.of(lowest: Int, take coefficients: List<i128>) -> Polynomial {

@@ -13,6 +13,7 @@ import ./polynomial { Polynomial, Power, negated_sum }
 
 part smoothing_rule, smoothing_proofs, wiring_proofs
 
+// The planner has room for no more than these.
 type Crossing = Int where 0 <= it < 128
 
 // Crossing c has the ends 4c to 4c + 3.
@@ -60,12 +61,10 @@ fn wiring_of(traced: Code, crossings: [Size]) -> Wiring {
   proved require is_numbering(crossings, traced)
   claim is_wiring_of(result, traced, crossings)
 
-  proof code.visits_are_distinct(traced.loops, traced.signs.size)
   var wiring = List.filled(4 * crossings.size, End(0))
   for index, visits in traced.loops {
-    invariant are_strands(wiring, traced, crossings, index, 0)
-
     for at, visit in visits {
+      // No end is used twice, so the strands that are in place stay as they are.
       invariant are_strands(wiring, traced, crossings, index, at)
 
       next = if at + 1 < visits.size { visits[at + 1] } else { visits[0] }

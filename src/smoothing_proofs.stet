@@ -198,9 +198,8 @@ proof fn any_can_go_first(
     == state_sum(signs, [left[at]] + left.without(at), wiring, loops, halves)
   decreases at
 
-  if at == 0 {
-    prove [left[at]] + left.without(at) == left
-  } else {
+  if at > 0 {
+    // Whichever way the first crossing is smoothed, this one can go next. Then the two swap.
     (crossing, rest) = (left[0], left[1..])
     sign = (signs.get(crossing) else :positive).value
     smoothing_keeps_the_rest(wiring, left, :along)
@@ -222,7 +221,6 @@ proof fn any_can_go_first(
       halves - 2 * sign,
     )
     first_two_swap(signs, crossing, left[at], rest.without(at - 1), wiring, loops, halves)
-    prove left.without(at) == [crossing] + rest.without(at - 1)
   }
 }
 
@@ -249,15 +247,12 @@ proof fn order_is_ignored_at(
     == state_sum(signs, left, wiring, loops, halves)
   decreases order.size
 
-  permutation_size(order, left)
   if order.first() is some(crossing) {
     prove left.has(crossing)
     at = left.find(crossing) else 0
     rest = left.without(at)
     sign = (signs.get(crossing) else :positive).value
     any_can_go_first(signs, left, at, wiring, loops, halves)
-    prove is_wired(wiring, [crossing] + rest)
-    prove is_permutation(order[1..], rest)
     smoothing_keeps_the_rest(wiring, [crossing] + rest, :along)
     smoothing_keeps_the_rest(wiring, [crossing] + rest, :against)
     order_is_ignored_at(

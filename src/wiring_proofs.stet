@@ -56,7 +56,6 @@ proof fn one_more_strand(
     ends_are_distinct(crossings, visit, from)
     ends_are_distinct(crossings, visit, to)
     ends_are_distinct(crossings, next, from)
-    ends_are_distinct(crossings, next, to)
   }
 }
 
@@ -75,9 +74,6 @@ proof fn visit_is_wired(traced: Code, crossings: [Size], wiring: [End], index: I
   visits = traced.loops[index]
   previous = if at == 0 { visits.size - 1 } else { at - 1 }
   prove is_strand(wiring, crossings, visits[previous], visits[at])
-  prove is_strand(wiring, crossings, visits[at], visits[next_position(visits, at)])
-  ends_are_distinct(crossings, visits[at], visits[previous])
-  ends_are_distinct(crossings, visits[at], visits[next_position(visits, at)])
 }
 
 proof fn crossing_is_wired(traced: Code, crossings: [Size], wiring: [End], number: Int) {
@@ -87,7 +83,6 @@ proof fn crossing_is_wired(traced: Code, crossings: [Size], wiring: [End], numbe
   claim every end in 4 * number..4 * number + 4 { is_paired_end(wiring, end) }
 
   crossing = crossings[number]
-  prove crossings.find(crossing) == number
   prove every index, visits in traced.loops {
     every at, visit in visits {
       is_paired_end(wiring, entry_of(visit, crossings))
@@ -100,9 +95,6 @@ proof fn crossing_is_wired(traced: Code, crossings: [Size], wiring: [End], numbe
   index = traced.loops.find_where(visits => not avoids(visits, crossing)) else 0
   at = traced.loops[index].find_where(visit => visit.crossing == crossing) else 0
   code.has_both_visits(traced.loops, traced.signs.size, index, at)
-  prove is_paired_end(wiring, 4 * number + over_in) and is_paired_end(wiring, 4 * number + over_out)
-  prove is_paired_end(wiring, 4 * number + under_in)
-    and is_paired_end(wiring, 4 * number + under_out)
 }
 
 proof fn every_end_is_wired(traced: Code, crossings: [Size], wiring: [End]) {
