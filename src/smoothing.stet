@@ -6,7 +6,6 @@
 // - for each crossing with sign s, -t^(s/2) if it's smoothed along and -t^s if it's smoothed
 //   against
 // - for each loop but one, -t^(1/2) - t^(-1/2)
-import arrays
 import ./code { Code, Level, Sign, Visit, avoids, meets, next_position }
 import ./planning
 import ./polynomial { Polynomial, Power, negated_sum }
@@ -108,10 +107,8 @@ fn Diagram.quick_order(self) -> List<Crossing> {
   claim is_permutation(result, all_crossings(@signs.size))
 
   neighbors = List.filled_by(@signs.size, crossing => {
-    arrays.map(
-      [over_in, over_out, under_in, under_out],
-      end => Size(@wiring[4 * crossing + end] / 4),
-    )
+    far_ends = @wiring[4 * crossing..4 * crossing + 4]
+    [Size(far_ends[0] / 4), Size(far_ends[1] / 4), Size(far_ends[2] / 4), Size(far_ends[3] / 4)]
   })
 
   turns = planning.turns(neighbors)
