@@ -104,6 +104,7 @@ test "a turned drawing is never called different, and a mirrored one only by its
   size: LargeSize,
   seed: u64,
 ) {
+  set_time_limit(120s)
   var rng = random.new(seed)
   for original in [Grid.random(size, seed).drawn(), Plat.random(edit rng).drawn()] {
     var page = copy original

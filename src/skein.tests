@@ -2,6 +2,10 @@
 // This calls none of the program's code, and knows nothing of Kauffman's sum or of twists.
 import ./model { Grid }
 
+// The time that this takes doubles with every crossing or two, and a larger grid can have 30 of
+// them.
+pub type SkeinSize = Int where 2 <= it <= 8
+
 // A loop's way through a crossing.
 pub data Passage { crossing: Int, is_over: Bool, sign: Int }
 
