@@ -1,7 +1,7 @@
-import ./model { Grid }
+import ./model { Grid, GridSize }
 import ./plat { Plat, Step }
 import ./samples { Sample, code_of, loops_apart, terms_of }
-import ./skein { Link, SkeinSize, combined }
+import ./skein { Link, combined }
 
 fn jones_of(page: Str) -> Polynomial { Untwisted.of(code_of(page)).polynomial() }
 
@@ -43,7 +43,7 @@ test "the determinants of well-known knots and links" {
   expect samples.map(sample => determinant(jones_of(sample.drawn()))) == [1, 2, 3, 5, 16]
 }
 
-test "the determinant and the crossings needed are the model's" (size: SkeinSize, seed: u64) {
+test "the determinant and the crossings needed are the model's" (size: GridSize, seed: u64) {
   set_time_limit(120s)
   diagram = Grid.random(size, seed).woven()
   (found, terms) = (jones_of(diagram.drawn()), Link.of(diagram).jones())

@@ -2,10 +2,6 @@
 // This calls none of the program's code, and knows nothing of Kauffman's sum or of twists.
 import ./model { Grid }
 
-// The time that this takes doubles with every crossing or two, and a larger grid can have 30 of
-// them.
-pub type SkeinSize = Int where 2 <= it <= 8
-
 // A loop's way through a crossing.
 pub data Passage { crossing: Int, is_over: Bool, sign: Int }
 
@@ -35,24 +31,24 @@ pub fn Link.switched(self, crossing: Int) -> Link {
   }
 }
 
-// Smoothing along the directions splits one loop in two, or makes one of two.
+// Smoothing along the directions splits one loop in two, or makes one of two. All that comes before
+// the crossing stays in place, so that `jones` never has to switch it again.
 pub fn Link.smoothed(self, crossing: Int) -> Link {
-  var loops = List<List<Passage>>(), joined: List<Passage>? = none
-  for passages in @loops {
-    first = passages.find_where(each => each.crossing == crossing) else {
-      loops.push(passages)
-      continue
+  var places = List<(Size, Size)>(), loops = copy @loops
+  for index, passages in @loops {
+    for at, passage in passages {
+      if passage.crossing == crossing { places.push((index, at)) }
     }
+  }
 
-    around = passages[first + 1..] + passages[..first]
-    if around.find_where(each => each.crossing == crossing) is some(second) {
-      loops.push(around[..second])
-      loops.push(around[second + 1..])
-    } else if joined is some(earlier) {
-      loops.push(earlier + around)
-    } else {
-      joined = around
-    }
+  [(index, at), (other_index, other_at)] = places else panic("the crossing isn't met twice")
+  (passages, others) = (@loops[index], @loops[other_index])
+  if index == other_index {
+    loops[index] = passages[..at] + passages[other_at + 1..]
+    loops.push(passages[at + 1..other_at])
+  } else {
+    loops[index] = passages[..at] + others[other_at + 1..] + others[..other_at] + passages[at + 1..]
+    _ = loops.remove(other_index)
   }
 
   Link { loops }

@@ -1,8 +1,8 @@
 import random
 import ./code { Level }
-import ./model { Grid }
+import ./model { Grid, GridSize }
 import ./samples { Sample, code_of, terms_of }
-import ./skein { Link, Passage, SkeinSize, Terms, combined }
+import ./skein { Link, Passage, Terms, combined }
 
 fn jones_of(page: Str) -> Polynomial { Diagram.of(code_of(page)).jones_polynomial() }
 
@@ -16,7 +16,7 @@ test "the polynomials of well-known knots and links" {
   expect jones_of(Sample.borromean.drawn()).text() == "-t^-3 + 3t^-2 - 2t^-1 + 4 - 2t + 3t^2 - t^3"
 }
 
-test "the polynomial is the model's, with its twists or without" (size: SkeinSize, seed: u64) {
+test "the polynomial is the model's, with its twists or without" (size: GridSize, seed: u64) {
   set_time_limit(120s)
   for diagram in [Grid.random(size, seed), Grid.random(size, seed).woven()] {
     expected = Link.of(diagram).jones()
