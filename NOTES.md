@@ -1,7 +1,17 @@
 # Notes
 
 ## Open questions
-None.
+1. The ticket on mail says that a line of just `--` begins a signature. But that's also the top or
+   the bottom of a narrow loop, as in README.md's second plain loop. Skipping from there would drop
+   a loop with no warning, against rules 3, 5 and 6. So a `--` that a strand runs into stays in the
+   drawing (see below). Is that right? The cost is that a signature which opens with loose bars is
+   refused.
+2. A drawing's first or last line is a line of words if it has a label or a mistyped letter, so it's
+   skipped. What's left is nearly always refused, at a loose end and not at the letter. Where it
+   would be read as another knot, against rule 6, the letter is refused instead (see below). Should
+   the letter be the place that's reported in both cases?
+3. Is a tab a blank? It isn't in a drawing, so it isn't taken for one around it either. A line of
+   just a tab is refused as before, and `--` with a tab doesn't begin a signature.
 
 ## Rules that must always hold
 1. Every crossing is visited exactly twice, once over and once under.
@@ -13,6 +23,8 @@ None.
 5. The signs, linking numbers and coloring count are exactly those of the drawing, however large. So
    is the Jones polynomial, of any drawing that's within its limit.
 6. A broken drawing is refused, with the place that's wrong, and never read as some other knot.
+7. The wording of a greeting or a signature never changes a code, a count, a polynomial or a verdict.
+8. Every line and column that's printed counts from the top of the file as it was given.
 
 ## Other rules
 - A drawing that doesn't fit the format in README.md is refused, and never guessed at.
@@ -56,5 +68,20 @@ None.
 - A strand may go under another straight after a `+`, unless strands run past both sides of the `+`.
 - A `>` that comes before a line's first mark counts as a blank, so a quote has to be as wide on each
   line. It's never an arrow.
+- A letter is one of Unicode's letters, and a digit one of its decimal digits. A byte that isn't UTF-8
+  is neither. A line such as `:-)` or `=====` has no words, so it's refused unless it's in a signature.
+- A line of just `--` is part of the drawing, and doesn't begin a signature, in three cases. A stray
+  character here is any that a drawing can't have.
+  - A bar in the line above or below touches it, straight or at a corner, and that line has at most
+    one stray character. The corner of a box, which is a bar that begins its line as `|-` or ends it
+    as `-|`, doesn't count.
+  - The next line has a bar just outside each of its ends, whatever else that line has.
+  - One of the next two lines has a bar with no dash beside it and nothing above it, straight or at a
+    corner, and there's no stray character down to that line's end.
+- A line of words right above or below a correct drawing is refused, at its first stray character, if
+  it's the drawing's own edge with a slip in it. That's when one of its marks touches a bar that isn't
+  the corner of a box, and the drawing also joins up with that line once the stray characters are all
+  blanked, all made dashes or all dropped. So the Hopf link above is refused if its last line has a
+  label. Only one line on each side is tried.
 - CR LF line ends, a byte-order mark and no-break spaces are accepted.
 - Only one of the drawings that `compare` reads can be standard input.
