@@ -1,7 +1,8 @@
 // Reads a drawing's text, and works out how its marks join up.
+import unicode
 import ./grid { Axis, Heading, Point }
 
-part drawing_proofs
+part drawing_proofs, mail
 
 pub type Tile =
   | blank
@@ -74,8 +75,10 @@ pub fn read(text: Str) -> Drawing {
   claim never panics
   claim terminates
 
-  page = Page.read(text)
-  if page.rows.all(marks => marks.all(mark => mark == :space)) { fail BadDrawing.empty }
+  var page = Page.read(text)
+  span = page.find_drawing() else fail BadDrawing.empty
+  page.keep_only(span)
+  for row, marks in page.rows { refuse_strays(marks, row) }
 
   for bends in Bends.all {
     return page.joined_up(bends) catch _ { continue }
@@ -270,7 +273,16 @@ fn Sheet.can_reach(self, at: Point, axis: Axis) -> Bool {
   0 <= at.row < @rows.size and (axis == :vertical or 0 <= at.column < @rows[at.row].size)
 }
 
-type Mark = space | dash | bar | plus
+// The last three are stray characters, which a drawing can't have. A digit counts as a letter.
+type Mark = space | dash | bar | plus | letter | tab | symbol
+
+fn Mark.is_stray(self) -> Bool { self is :letter | :tab | :symbol }
+
+fn refuse_strays(marks: [Mark], row: Size) {
+  column = marks.find_where(mark => mark.is_stray()) else return
+  fault: Fault = if marks[column] == :tab { :tab } else { :unknown_mark }
+  fail BadDrawing.fault(fault, Point { row, column })
+}
 
 // The characters as they were typed.
 type Page { rows: List<List<Mark>> }
@@ -279,23 +291,23 @@ const byte_order_mark = "\u{feff}"
 
 fn Page.read(text: Str) -> Page {
   var rows = List<List<Mark>>()
-  for row, line in text.trim_prefix(byte_order_mark).lines() {
+  for line in text.trim_prefix(byte_order_mark).lines() {
     var marks = List<Mark>(), is_in_margin = true
     for character in line.chars {
-      at = Point { row, column: marks.size }
-
       // Mail programs put > before a quoted line, and swap spaces for ones that don't break.
-      marks.push(match character {
+      mark: Mark = match character {
         ' ' | '\u{a0}' => :space
         '>' if is_in_margin => :space
         '-' => :dash
         '|' => :bar
         '+' => :plus
-        '\t' => fail BadDrawing.fault(:tab, at)
-        else => fail BadDrawing.fault(:unknown_mark, at)
-      })
+        '\t' => :tab
+        _ if unicode.is_letter(character) or unicode.is_digit(character) => :letter
+        else => :symbol
+      }
 
-      if marks[at.column] != :space { is_in_margin = false }
+      marks.push(mark)
+      if mark != :space { is_in_margin = false }
     }
 
     rows.push(marks)
@@ -343,6 +355,7 @@ fn Page.tile(self, at: Point, bends: Bends) -> Tile {
     :bar if bends.has_bars => @bend(at) else :stroke(:vertical)
     :bar => :stroke(:vertical)
     :plus => @marked_corner(at) else fail BadDrawing.fault(:bad_corner, at)
+    :letter | :tab | :symbol => fail BadDrawing.fault(:unknown_mark, at)
   }
 }
 

@@ -312,3 +312,54 @@ test "a missing file or a wrong command line exits with 2" with scenarios {
     expect run_command("untie hopf").exit_code == 2
   })
 }
+
+const greeting =
+  "Date: Sat, 9 Jan 2027 10:15:00 +0100\nSubject: Re: a left-handed knot?\n\nDear colleague,\n\n"
+
+test "show skips the words of a mail, and counts lines from its top" with scenarios {
+  with_samples(() => {
+    write_file("mail.txt", "{greeting}{Sample.trefoil.drawn()}\nBest wishes\n")
+    expect run_command("show mail.txt") == printed([
+      "Loops: 1",
+      "  loop 1: starts at line 6, column 1",
+      "Crossings: 3",
+      "  crossing 1: positive, at line 8, column 9",
+      "  crossing 2: positive, at line 10, column 13",
+      "  crossing 3: positive, at line 12, column 5",
+      "Code:",
+      "  loop 1: O1+ U2+ O3+ U1+ O2+ U3+",
+      "Three-colorings: 9",
+    ])
+  })
+}
+
+test "jones skips words in any alphabet, right next to the drawing" with scenarios {
+  with_samples(() => {
+    mail = "My figure-eight:\n{Sample.figure_eight.drawn()}\tIs it 4_1?\nСпасибо\n2027\n"
+    expect run_command("jones -", input: mail) == printed([
+      "Jones polynomial: t^-2 - t^-1 + 1 - t + t^2",
+      "Determinant: 5",
+      "Crossings needed: at least 4",
+    ])
+  })
+}
+
+test "two drawings with a sentence between them aren't taken for one link" with scenarios {
+  with_samples(() => {
+    (first, second) = (Sample.trefoil.drawn(), Sample.unknot.drawn())
+    write_file("mail.txt", "Hello,\n\nIs this knot\n\n{first}\nthe same as this one?\n\n{second}")
+    expect run_command("jones mail.txt")
+      == refused(1, "mail.txt: line 15, column 1: a drawing can only have -, |, + and spaces")
+  })
+}
+
+test "a fault's line counts from the top of the mail" with scenarios {
+  with_samples(() => {
+    broken = Sample.trefoil.drawn().replace("|   |       |   |", "|   |       |")
+    write_file("mail.txt", "{greeting}{broken}\nBest wishes\n")
+    expect run_command("show mail.txt") == refused(
+      1,
+      "mail.txt: line 10, column 17: a + must join one dash to one bar (to cross, leave a gap in the lower strand)",
+    )
+  })
+}
