@@ -72,10 +72,10 @@
   is neither. A line such as `:-)` or `=====` has no words, so it's refused unless it's in a signature.
 - A line of just `--` is part of the drawing, and doesn't begin a signature, in three cases. A stray
   character here is any that a drawing can't have.
-  - A bar in the line above or below touches it, straight or at a corner, and that line has at most
-    one stray character. The corner of a box, which is a bar that begins its line as `|-` or ends it
-    as `-|`, doesn't count.
-  - The next line has a bar just outside each of its ends, whatever else that line has.
+  - The line above or below has a bar just outside each of its ends, whatever else that line has.
+  - A bar in the line above or below touches it, straight or at a corner, and that line has no stray
+    character. The line below may have one, if the line after it has no words and isn't blank. The
+    corner of a box, which is a bar that begins its line as `|-` or ends it as `-|`, doesn't count.
   - One of the next two lines has a bar with no dash beside it and nothing above it, straight or at a
     corner, and there's no stray character down to that line's end.
 - A line of words right above or below a correct drawing is refused, at its first stray character, if

@@ -5,8 +5,9 @@ part of drawing
 data Span { first: Size, last: Size }
 
 fn Page.find_drawing(self) -> Span? {
-  first = try @rows.find_where(marks => is_drawn(marks))
-  last = try @rows.find_last_where(marks => is_drawn(marks))
+  body = @rows[..@signature_start()]
+  first = try body.find_where(marks => is_drawn(marks))
+  last = try body.find_last_where(marks => is_drawn(marks))
   Span { first, last }
 }
 
@@ -18,4 +19,73 @@ fn Page.keep_only(edit self, span: Span) {
   for row in 0..@rows.size {
     if row < span.first or row > span.last { @rows[row].clear() }
   }
+}
+
+// Returns the number of rows if there's no signature.
+fn Page.signature_start(self) -> Size {
+  for row, marks in @rows {
+    column = find_lone_dashes(marks) else continue
+    if not @is_strand(row, column) { return row }
+  }
+
+  @rows.size
+}
+
+// Returns the column of a -- that's all that the line has.
+fn find_lone_dashes(marks: [Mark]) -> Size? {
+  column = try marks.find_where(mark => mark != :space)
+  is_pair = marks[column] == :dash and marks.get(column + 1) == :dash
+  if is_pair and marks[column + 2..].all(mark => mark == :space) { column } else { none }
+}
+
+// A lone -- is also the top or the bottom of a narrow loop whose corners aren't +. Taking that for
+// a signature would drop loops with no warning, so this looks for the bars that go with it, even
+// in a drawing that has a slip or a label.
+fn Page.is_strand(self, row: Size, column: Size) -> Bool {
+  for side in [row - 1, row + 1] {
+    marks = @rows.get(side) else continue
+    if marks.get(column - 1) == :bar and marks.get(column + 2) == :bar { return true }
+
+    // One stray character is taken for a slip if the drawing goes on below it.
+    goes_on = side > row and @rows.get(side + 1) is some(next) and is_drawn(next)
+    is_unworded = marks.count(mark => mark.is_stray()) <= Int(goes_on)
+    if is_unworded and has_inner_bar(marks, column - 1, column + 2) { return true }
+  }
+
+  @has_loose_bar_below(row)
+}
+
+// Looks between two columns, which are both included, for a bar that a strand could run into. One
+// that begins its line as |- or ends it as -| can only be a corner, as in a signature's box.
+fn has_inner_bar(marks: [Mark], from: Int, to: Int) -> Bool {
+  for column in from..=to {
+    if column < 0 or marks.get(column) != :bar { continue }
+
+    (before, after) = (marks[..column], marks[column + 1..])
+    opens_box = after.first() == :dash and before.all(mark => mark == :space)
+    closes_box = before.last() == :dash and after.all(mark => mark == :space)
+    if not opens_box and not closes_box { return true }
+  }
+
+  false
+}
+
+// A line break that slips into the top of a loop can leave a lone --. Then a bar in one of the next
+// two lines hangs from nothing.
+fn Page.has_loose_bar_below(self, top: Size) -> Bool {
+  for row in top + 1..=top + 2 {
+    marks = @rows.get(row) else return false
+    if marks.any(mark => mark.is_stray()) { return false }
+
+    for column, mark in marks {
+      is_loose = mark == :bar and [column - 1, column, column + 1].all(side => {
+        @mark(Point { row, column: side }) != :dash
+          and @mark(Point { row: row - 1, column: side }) == :space
+      })
+
+      if is_loose { return true }
+    }
+  }
+
+  false
 }

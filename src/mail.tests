@@ -51,14 +51,21 @@ fn random_words(edit rng: random.Rng) -> List<Text> {
   lines
 }
 
-test "the words of a mail change nothing but the line numbers" (size: GridSize, seed: u64) {
+test "the words and the signature of a mail change nothing but the line numbers" (
+  size: GridSize,
+  seed: u64,
+) {
   var rng = random.new(seed)
   diagram = Grid.random(size, seed)
   for corner in ["+", "-", "|", " "] {
     for (spacing, quote) in [(2, ""), (3, ""), (3, "> ")] {
       lines = diagram.drawn(spacing).replace("+", corner).lines().map(line => "{quote}{line}")
       above = random_words(edit rng)
-      below = random_words(edit rng)
+      var below = random_words(edit rng).map(line => "{quote}{line}")
+      if rng.below(2) == 0 {
+        below += ["{quote}-- ", "Topology group"] + lines + random_words(edit rng)
+      }
+
       alone = trace.follow_loops(drawing.read(lines.join("\n")))
       mailed = trace.follow_loops(drawing.read((above + lines + below).join("\n")))
       expect written(mailed.code) == diagram.written()
@@ -66,4 +73,63 @@ test "the words of a mail change nothing but the line numbers" (size: GridSize, 
         == (alone.starts + alone.crossings).map(at => Point { ..at, row: at.row + above.size })
     }
   }
+}
+
+test "a signature is skipped, whatever it has in it" {
+  start = each("--", "-- ", "   --", "> > --\u{a0}", ">--", "--\r")
+  signature = each(
+    "",
+    "--------\n:-)",
+    "+-+\n| |\n+-+",
+    "+------+\n|      |\n| Room |\n+------+",
+    "|------|\n| Room |\n|------|",
+    "| Room 12 |",
+    "| J",
+    "|| Topology group ||",
+    "Al | Room 12\n|",
+    "|\\_/|",
+    "Al\n --\n|  |\n --",
+  )
+
+  expect loops_in(["+-+", "| |", "+-+", start, signature]) == 1
+}
+
+test "a signature may come straight after corners that are bars" {
+  expect loops_in(["|-|", "|-|", each("--", " --"), "Al"]) == 1
+}
+
+test "a bar in the words above a signature isn't a strand" {
+  expect loops_in(["+-+", "| |", "+-+", each("J|", "| Al |"), "--", "====="]) == 1
+}
+
+test "only two dashes, alone on their line, begin a signature" {
+  expect_refused(["+-+", "| |", "+-+", each("-", "---")], :loose_end, 4, 1)
+  expect_refused(["+-+", "| |", "+-+", "- -"], :empty_gap, 4, 2)
+  expect_refused(["+-+", "| |", "+-+", "-->"], :unknown_mark, 4, 3)
+  expect loops_in(["-- Al wrote:", "+-+", "| |", "+-+"]) == 1
+}
+
+test "a drawing below a signature is skipped with it" {
+  expect drawing.read("Hello\n--\n+-+\n| |\n+-+\n") fails BadDrawing.empty
+}
+
+test "the top or the bottom of a narrow loop doesn't begin a signature" {
+  narrow = each(" --\n|  |\n --", "--\n||\n--", "--\n| |\n--", "> >  --\n> > |  |\n> >  --")
+  expect loops_in([narrow]) == 1
+  expect loops_in(["Two:", "+-+", "| |", "+-+", "", narrow, "-- ", "Al", "====="]) == 2
+}
+
+test "a narrow loop is kept even if the drawing would join up without its last line" {
+  expect loops_in(["+------+", "| +--+ |", "| |  | |", "+-|  |-+"]) == 1
+  expect loops_in(["+------+", "| +--+ |", "| |  | |", "+-|  |-+", "   --"]) == 2
+}
+
+test "a broken narrow loop is refused, and not dropped as a signature" {
+  whole = "+-+\n| |\n+-+\n"
+  expect_refused([whole, " --", "|", " --"], :loose_end, 5, 3)
+  expect_refused([whole, " --", "|  |"], :loose_end, 6, 1)
+  expect_refused([whole, " --", "x  |", "|  |", " --"], :unknown_mark, 6, 1)
+  expect_refused([whole, " --", "|K1| unknot", " --"], :unknown_mark, 6, 2)
+  expect_refused([whole, " --", "", "|  |", " --"], :loose_end, 5, 2)
+  expect_refused([whole, " --", "--", "|    |", " ----"], :loose_end, 5, 2)
 }

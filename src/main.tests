@@ -363,3 +363,79 @@ test "a fault's line counts from the top of the mail" with scenarios {
     )
   })
 }
+
+const signature = "-- \nTopology group\n+---------+\n| Room 12 |\n+---------+\n===========\n"
+
+test "show reads a quoted drawing above a quoted signature" with scenarios {
+  with_samples(() => {
+    original = "Two loops, as promised.\n\n{Sample.hopf.drawn()}\n{signature}"
+    quoted = original.lines().map(line => if line.is_empty() { ">\n" } else { "> {line}\n" })
+    write_file("reply.txt", "On Friday you wrote:\n{quoted.join("")}")
+    expect run_command("show reply.txt") == printed([
+      "Loops: 2",
+      "  loop 1: starts at line 4, column 3",
+      "  loop 2: starts at line 6, column 7",
+      "Crossings: 2",
+      "  crossing 1: negative, at line 6, column 11",
+      "  crossing 2: negative, at line 8, column 7",
+      "Code:",
+      "  loop 1: U1- O2-",
+      "  loop 2: O1- U2-",
+      "Linking numbers:",
+      "  loops 1 and 2: -1",
+      "Three-colorings: 3",
+    ])
+  })
+}
+
+test "simplify skips a signature in a mail with CR LF line ends" with scenarios {
+  with_samples(() => {
+    mail = """
+      Hello,
+
+      +-------+   +---+
+      |       |   |   |
+      |   +---|-------+
+      |   |   |   |
+      |   |   +---|---+
+      |   |       |   |
+      +---|-------+   |
+          |           |
+          +-----------+
+
+      --
+      Sent from the train
+      --------------------
+      """
+    write_file("mail.txt", "{mail}\n".replace("\n", "\r\n"))
+    expect run_command("simplify mail.txt") == printed([
+      "Twists removed: 1",
+      "  crossing 4",
+      "Crossings left: 3",
+      "Code:",
+      "  loop 1: O1+ U2+ O3+ U1+ O2+ U3+",
+      "Three-colorings: 9",
+    ])
+  })
+}
+
+test "compare reads two mails" with scenarios {
+  with_samples(() => {
+    write_file("a.txt", "Here is mine.\n\n{Sample.trefoil.drawn()}\n{signature}")
+    write_file("b.txt", "{Sample.mirrored_trefoil.drawn()}\nAnd that was the other one.\n")
+    expect run_command("compare a.txt b.txt") == printed([
+      "Loops: 1 versus 1",
+      "Three-colorings: 9 versus 9",
+      "Jones polynomial: t + t^3 - t^4 versus -t^-4 + t^-3 + t^-1",
+      "Different: the Jones polynomials prove that neither can be deformed into the other.",
+      "They may be mirror images, but this doesn't prove it.",
+    ])
+  })
+}
+
+test "a signature's box isn't a drawing" with scenarios {
+  with_samples(() => {
+    expect run_command("show -", input: "Sorry, I forgot to paste it.\n\n{signature}")
+      == refused(1, "standard input: there's no drawing")
+  })
+}
