@@ -80,8 +80,8 @@
     corner, and there's no stray character down to that line's end.
 - A line of words right above or below a correct drawing is refused, at its first stray character, if
   it's the drawing's own edge with a slip in it. That's when one of its marks touches a bar that isn't
-  the corner of a box, and the drawing also joins up with that line once the stray characters are all
-  blanked, all made dashes or all dropped. So the Hopf link above is refused if its last line has a
-  label. Only one line on each side is tried.
+  the corner of a box, and either it has just one stray character, or the drawing also joins up with
+  that line's other marks. So the Hopf link above is refused if its last line has a label. Only one
+  line on each side is tried.
 - CR LF line ends, a byte-order mark and no-break spaces are accepted.
 - Only one of the drawings that `compare` reads can be standard input.

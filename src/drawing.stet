@@ -77,15 +77,25 @@ pub fn read(text: Str) -> Drawing {
 
   var page = Page.read(text)
   span = page.find_drawing() else fail BadDrawing.empty
+  edges = page.possible_edges(span)
   page.keep_only(span)
   for row, marks in page.rows { refuse_strays(marks, row) }
 
+  picture = page.first_reading()
+  for (row, marks) in edges {
+    if page.is_own_edge(marks, row) { refuse_strays(marks, row) }
+  }
+
+  picture
+}
+
+fn Page.first_reading(self) -> Drawing {
   for bends in Bends.all {
-    return page.joined_up(bends) catch _ { continue }
+    return @joined_up(bends) catch _ { continue }
   }
 
   // No reading works, so this fails with the fault of the one that comes closest.
-  page.joined_up(page.closest_bends())
+  @joined_up(@closest_bends())
 }
 
 // Whether dashes and bars may themselves be corners. The stroke on top of a crossing can look just

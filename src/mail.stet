@@ -89,3 +89,36 @@ fn Page.has_loose_bar_below(self, top: Size) -> Bool {
 
   false
 }
+
+// A label or a mistyped letter turns a drawing's first or last line into words, and the rest may
+// join up as some other knot. This returns the rows of words that could be such a line.
+fn Page.possible_edges(self, span: Span) -> List<(Size, List<Mark>)> {
+  var found = List<(Size, List<Mark>)>()
+  for (inside, row) in [(span.first, span.first - 1), (span.last, span.last + 1)] {
+    marks = @rows.get(row) else continue
+    if marks.has(:letter) and touches_inner_bar(marks, @rows[inside]) { found.push((row, marks)) }
+  }
+
+  found
+}
+
+fn touches_inner_bar(marks: [Mark], next_line: [Mark]) -> Bool {
+  for column, mark in marks {
+    if mark is :dash | :bar | :plus and has_inner_bar(next_line, column - 1, column + 1) {
+      return true
+    }
+  }
+
+  false
+}
+
+// A row with one stray character is taken for a slip. One with more has a label if the page is also
+// a correct drawing with the row's other marks.
+fn Page.is_own_edge(self, marks: [Mark], row: Size) -> Bool {
+  if marks.count(mark => mark.is_stray()) == 1 { return true }
+
+  var page = copy self
+  page.rows[row] = marks.map(mark => if mark.is_stray() { Mark.space } else { mark })
+  _ = page.first_reading() catch _ { return false }
+  true
+}

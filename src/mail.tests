@@ -133,3 +133,50 @@ test "a broken narrow loop is refused, and not dropped as a signature" {
   expect_refused([whole, " --", "", "|  |", " --"], :loose_end, 5, 2)
   expect_refused([whole, " --", "--", "|    |", " ----"], :loose_end, 5, 2)
 }
+
+test "a letter in a drawing's first or last line leaves loose ends" {
+  expect_refused(["+-+ A", "| |", "+-+"], :loose_end, 2, 1)
+  expect_refused(["+-+", "| |", "+x+"], :loose_end, 2, 1)
+}
+
+// Without the line that closes its second loop, this Hopf link is a plain loop.
+const open_hopf: List<Text> = ["+-----+", "| +-+ |", "| | | |", "+-- |-+"]
+
+test "a letter in a drawing's first or last line doesn't give another knot" {
+  (edge, column) =
+    each(("  +-+ Hopf link", 7), ("K1+-+", 1), ("  +x+", 4), ("  +x-+", 4), ("  +-+x  | |", 6))
+  expect_refused(open_hopf + [edge, "Bye"], :unknown_mark, 5, column)
+  expect_refused((open_hopf + [edge, "Hi"]).reversed(), :unknown_mark, 2, column)
+}
+
+test "words that only touch a drawing's bars are skipped" {
+  words = each("A left-handed knot", "A + B", "    | Al", "  Bye")
+  expect loops_in(open_hopf + [words]) == 1
+  expect loops_in([words, "|--| |--|", "|--| |--|"]) == 2
+}
+
+type SmallSize = Int where 2 <= it <= 5
+
+// The blanks let a crossing look like a corner, and the loop above is correct without the rest.
+test "a letter that's typed into a drawing never gives some other knot" (
+  size: SmallSize,
+  seed: u64,
+) {
+  set_time_limit(120s)
+  var rng = random.new(seed)
+  diagram = Grid.random(size, seed)
+  for drawn in [diagram.drawn(3), diagram.drawn_with_blanks((_, _) => rng.below(2) == 0)] {
+    for corner in ["+", "-", "|", " "] {
+      for above in ["", "+-+\n| |\n+-+\n\n"] {
+        page = above + drawn.replace("+", corner)
+        expected = written(code_of(page)) catch _ { continue }
+        for at in above.size..page.size {
+          for rest in [page[at..], page[at + 1..]] {
+            found = written(code_of("{page[..at]}x{rest}")) catch _ { continue }
+            expect found == expected
+          }
+        }
+      }
+    }
+  }
+}
