@@ -5,6 +5,17 @@ part of drawing
 data Span { first: Size, last: Size }
 
 fn Page.find_drawing(self) -> Span? {
+  // Above the signature, only words and blank lines are skipped, and all of those at either end.
+  claim every row in 0..@signature_start() {
+    if is_drawn(@rows[row]) { result is some(span) and span.first <= row <= span.last }
+  }
+
+  claim if result is some(span) {
+    span.first <= span.last < @signature_start()
+      and is_drawn(@rows[span.first])
+      and is_drawn(@rows[span.last])
+  }
+
   body = @rows[..@signature_start()]
   first = try body.find_where(marks => is_drawn(marks))
   last = try body.find_last_where(marks => is_drawn(marks))
@@ -12,10 +23,20 @@ fn Page.find_drawing(self) -> Span? {
 }
 
 // Returns whether the line has something on it, but no words.
-fn is_drawn(marks: [Mark]) -> Bool { not marks.has(:letter) and marks.any(mark => mark != :space) }
+fn is_drawn(marks: [Mark]) -> Bool {
+  claim result
+    == ((every mark in marks { mark != :letter }) and any mark in marks { mark != :space })
+
+  not marks.has(:letter) and marks.any(mark => mark != :space)
+}
 
 // The other rows are emptied and not removed, so that places still count from the top of the file.
 fn Page.keep_only(edit self, span: Span) {
+  claim @rows.size == (old @rows).size
+  claim every row, marks in @rows {
+    if span.first <= row <= span.last { marks == (old @rows)[row] } else { marks.is_empty() }
+  }
+
   for row in 0..@rows.size {
     if row < span.first or row > span.last { @rows[row].clear() }
   }
@@ -23,6 +44,19 @@ fn Page.keep_only(edit self, span: Span) {
 
 // Returns the number of rows if there's no signature.
 fn Page.signature_start(self) -> Size {
+  claim result <= @rows.size
+  claim if @rows.get(result) is some(marks) {
+    any column in 0..marks.size {
+      has_lone_dashes(marks, column) and not @is_strand(result, column)
+    }
+  }
+
+  claim every row, marks in @rows[..result] {
+    every column in 0..marks.size {
+      if has_lone_dashes(marks, column) { @is_strand(row, column) }
+    }
+  }
+
   for row, marks in @rows {
     column = find_lone_dashes(marks) else continue
     if not @is_strand(row, column) { return row }
@@ -31,8 +65,18 @@ fn Page.signature_start(self) -> Size {
   @rows.size
 }
 
+spec fn has_lone_dashes(marks: [Mark], start: Int) -> Bool {
+  0 <= start < marks.size - 1 and every column, mark in marks {
+    mark == if start <= column <= start + 1 { Mark.dash } else { Mark.space }
+  }
+}
+
 // Returns the column of a -- that's all that the line has.
 fn find_lone_dashes(marks: [Mark]) -> Size? {
+  claim every start: Int {
+    has_lone_dashes(marks, start) == (result is some(found) and found == start)
+  }
+
   column = try marks.find_where(mark => mark != :space)
   is_pair = marks[column] == :dash and marks.get(column + 1) == :dash
   if is_pair and marks[column + 2..].all(mark => mark == :space) { column } else { none }
