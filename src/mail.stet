@@ -163,6 +163,10 @@ fn Page.is_own_edge(self, marks: [Mark], row: Size) -> Bool {
 
   var page = copy self
   page.rows[row] = marks.map(mark => if mark.is_stray() { Mark.space } else { mark })
-  _ = page.first_reading() catch _ { return false }
-  true
+  for bends in Bends.all {
+    _ = page.joined_up(bends) catch _ { continue }
+    return true
+  }
+
+  false
 }
