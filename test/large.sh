@@ -53,8 +53,24 @@ test "$code" = 4
 test ! -s out
 grep -qF 'too large for the Jones polynomial: it has 1 loop and 99999 crossings' err
 
-# With one more crossing they're two loops, which wind around each other 50,000 times. They're
-# followed in opposite directions, so each crossing is negative.
+# The same knot in a mail, with 100,000 lines each of quoted words and of signature.
+{
+  awk 'BEGIN { for (i = 0; i < 100000; i++) print "> A left-handed knot, sent at 10:15 +0100" }'
+  cat torus
+  awk 'BEGIN { print "Best wishes"; for (i = 0; i < 50000; i++) print "-- \n+-- Room 12 --+" }'
+} > mail
+"$PROGRAM" show mail > out
+expect_line '  loop 1: starts at line 100001, column 1'
+expect_line 'Crossings: 99999'
+expect_line 'Three-colorings: 9'
+
+# Each of these 200,000 lines of just -- is part of a loop.
+awk 'BEGIN { for (i = 0; i < 100000; i++) print " --\n|  |\n --"; print "--\nAl\n====" }' > narrow
+"$PROGRAM" show narrow > out
+expect_line 'Loops: 100000'
+
+# With one more crossing the strands are two loops, which wind around each other 50,000 times.
+# They're followed in opposite directions, so each crossing is negative.
 widen 100000 < two_strands > wound
 "$PROGRAM" show wound > out
 expect_line '  loops 1 and 2: -50000'
