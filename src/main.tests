@@ -1,6 +1,6 @@
 // These tests run the real main on a simulated machine.
 import server/scenarios { CommandResult, run_command, write_file }
-import ./samples { Sample, loops_apart }
+import ./samples { Sample, loops_apart, quoted }
 
 // Runs commands on a machine that has a file for each sample.
 fn with_samples(scene: fn()) {
@@ -99,8 +99,7 @@ test "jones prints a knot's polynomial, its determinant and the crossings that i
 
 test "jones gives no count of crossings for a link" with scenarios {
   with_samples(() => {
-    quoted = Sample.hopf.drawn().lines().map(line => "> {line}\n").join("")
-    expect run_command("jones -", input: quoted)
+    expect run_command("jones -", input: quoted(Sample.hopf.drawn()))
       == printed(["Jones polynomial: -t^(-5/2) - t^(-1/2)", "Determinant: 2"])
     expect run_command("jones -", input: loops_apart(2))
       == printed(["Jones polynomial: -t^(-1/2) - t^(1/2)", "Determinant: 0"])
@@ -369,8 +368,8 @@ const signature = "-- \nTopology group\n+---------+\n| Room 12 |\n+---------+\n=
 test "show reads a quoted drawing above a quoted signature" with scenarios {
   with_samples(() => {
     original = "Two loops, as promised.\n\n{Sample.hopf.drawn()}\n{signature}"
-    quoted = original.lines().map(line => if line.is_empty() { ">\n" } else { "> {line}\n" })
-    write_file("reply.txt", "On Friday you wrote:\n{quoted.join("")}")
+    quote = original.lines().map(line => if line.is_empty() { ">\n" } else { "> {line}\n" })
+    write_file("reply.txt", "On Friday you wrote:\n{quote.join("")}")
     expect run_command("show reply.txt") == printed([
       "Loops: 2",
       "  loop 1: starts at line 4, column 3",
@@ -437,5 +436,33 @@ test "a signature's box isn't a drawing" with scenarios {
   with_samples(() => {
     expect run_command("show -", input: "Sorry, I forgot to paste it.\n\n{signature}")
       == refused(1, "standard input: there's no drawing")
+  })
+}
+
+test "a quoted signature doesn't hide the reply below it" with scenarios {
+  with_samples(() => {
+    original = quoted("{Sample.trefoil.drawn()}-- \nAl\n")
+    write_file("mail.txt", "{original}No, I meant this one:\n{Sample.mirrored_trefoil.drawn()}")
+    expect run_command("jones mail.txt")
+      == refused(1, "mail.txt: line 12, column 1: a drawing can only have -, |, + and spaces")
+  })
+}
+
+test "show reads a reply between a quoted signature and its own" with scenarios {
+  with_samples(() => {
+    original = "> Which one did you mean?\n> -- \n> +---------+\n\n> | Room 12 |\n>> =========\n"
+    reply = "This one:\n{Sample.mirrored_trefoil.drawn()}\n-- \nBo\n"
+    write_file("mail.txt", "{original}\n{reply}\n{quoted(Sample.trefoil.drawn())}")
+    expect run_command("show mail.txt") == printed([
+      "Loops: 1",
+      "  loop 1: starts at line 9, column 9",
+      "Crossings: 3",
+      "  crossing 1: negative, at line 15, column 13",
+      "  crossing 2: negative, at line 13, column 5",
+      "  crossing 3: negative, at line 11, column 9",
+      "Code:",
+      "  loop 1: U1- O2- U3- O1- U2- O3-",
+      "Three-colorings: 9",
+    ])
   })
 }

@@ -46,6 +46,9 @@ pub fn loops_apart(count: Size) -> Text {
   ["+-+ ", "| | ", "+-+ "].map(line => "{line.repeat(count).trim_end()}\n").join("")
 }
 
+// Puts a > before each line, as a reply does.
+pub fn quoted(text: Str) -> Text { text.lines().map(line => "> {line}\n").join("") }
+
 // Writes all of a code on one line, with a slash between loops.
 pub fn written(traced: Code) -> Text {
   List.filled_by(traced.loops.size, index => traced.loop_text(index)).join(" / ")
