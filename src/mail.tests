@@ -17,6 +17,19 @@ fn expect_refused(lines: [Str], fault: Fault, line: Int, column: Int) {
   panic("the mail was accepted")
 }
 
+// Returns the code and where its loops start, or else the error.
+fn outcome(lines: [Str]) -> Text {
+  tracing = trace.follow_loops(drawing.read(lines.join("\n"))) catch e { return "{e}" }
+  "{written(tracing.code)} from {tracing.starts}"
+}
+
+// Mail programs differ in the blanks that they put around each >.
+fn random_margin(depth: Int, edit rng: random.Rng) -> Text {
+  [">", "> ", " >", ">\u{a0}"][rng.below(4)].repeat(depth)
+}
+
+fn behind(margin: Str, text: Str) -> List<Text> { text.lines().map(line => "{margin}{line}") }
+
 test "one letter or digit, in any alphabet, makes a line of words" {
   words = each("x", "7", "é", "结", "ش", "٣", "> > ok", "\t+0100", "| figure-eight |", "\u{fffd}a")
   expect loops_in([words, "+-+", "| |", "+-+", words]) == 1
@@ -92,6 +105,42 @@ test "a signature is skipped, whatever it has in it" {
   )
 
   expect loops_in(["+-+", "| |", "+-+", start, signature]) == 1
+}
+
+// Each message quotes the one before it, and may have words, a drawing and a signature.
+test "a thread of replies is read as if its signatures were empty lines" (
+  size: GridSize,
+  seed: u64,
+) {
+  var rng = random.new(seed)
+  pieces: List<Text> = ["\n", "Al", "--", "|  |", "| |", "=====", "+-+\n| |\n+-+"]
+  for _ in 0..20 {
+    var signed = List<Text>(), unsigned = List<Text>()
+    for depth in reverse 0..4 {
+      margin = random_margin(depth, edit rng)
+      var body = ""
+      if rng.below(2) == 0 { body += "Is it this one?\n" }
+      if rng.below(4) == 0 {
+        body += Grid.random(size, seed +% u64(depth)).drawn() + "\n\n"
+      }
+
+      signed += behind(margin, body)
+      unsigned += behind(margin, body)
+      if rng.below(3) == 0 { continue }
+
+      var signature: List<Text> = ["{margin}-- ", "{margin}Topology group"]
+      for _ in 0..rng.below(4) {
+        inner = margin + random_margin(rng.below(2), edit rng)
+        signature += behind(inner, pieces[rng.below(pieces.size)])
+        if rng.below(4) == 0 { signature.push(" ") }
+      }
+
+      signed += signature
+      unsigned += signature.map(_ => "")
+    }
+
+    expect outcome(signed) == outcome(unsigned)
+  }
 }
 
 test "a signature may come straight after corners that are bars" {
