@@ -1,17 +1,9 @@
 # Notes
 
 ## Open questions
-1. The ticket on mail says that a line of just `--` begins a signature. But that's also the top or
-   the bottom of a narrow loop, as in README.md's second plain loop. Skipping from there would drop
-   a loop with no warning, against rules 3, 5 and 6. So a `--` that a strand runs into stays in the
-   drawing (see below). Is that right? The cost is that a signature which opens with loose bars is
-   refused.
-2. A drawing's first or last line is a line of words if it has a label or a mistyped letter, so it's
-   skipped. What's left is nearly always refused, at a loose end and not at the letter. Where it
-   would be read as another knot, against rule 6, the letter is refused instead (see below). Should
-   the letter be the place that's reported in both cases?
-3. Is a tab a blank? It isn't in a drawing, so it isn't taken for one around it either. A line of
-   just a tab is refused as before, and `--` with a tab doesn't begin a signature.
+1. A quoted signature ends before a line that has "more than blanks" and fewer `>`. A line of just
+   `>` is taken to have more than blanks, so it ends a signature that began with `> > --`. That hides
+   the least. Is that right?
 
 ## Rules that must always hold
 1. Every crossing is visited exactly twice, once over and once under.
@@ -25,6 +17,7 @@
 6. A broken drawing is refused, with the place that's wrong, and never read as some other knot.
 7. The wording of a greeting or a signature never changes a code, a count, a polynomial or a verdict.
 8. Every line and column that's printed counts from the top of the file as it was given.
+9. A quoted signature never hides anything outside its quote.
 
 ## Other rules
 - A drawing that doesn't fit the format in README.md is refused, and never guessed at.
@@ -67,7 +60,9 @@
   the fault is reported from the one with the fewest loose ends.
 - A strand may go under another straight after a `+`, unless strands run past both sides of the `+`.
 - A `>` that comes before a line's first mark counts as a blank, so a quote has to be as wide on each
-  line. It's never an arrow.
+  line. It's never an arrow. Blanks between the `>` don't change how many a line begins with.
+- A tab isn't a blank, so `--` with a tab doesn't begin a signature.
+- A signature's lines count as empty, even where they come between two parts of a drawing.
 - A letter is one of Unicode's letters, and a digit one of its decimal digits. A byte that isn't UTF-8
   is neither. A line such as `:-)` or `=====` has no words, so it's refused unless it's in a signature.
 - A line of just `--` is part of the drawing, and doesn't begin a signature, in three cases. A stray

@@ -76,6 +76,7 @@ pub fn read(text: Str) -> Drawing {
   claim terminates
 
   var page = Page.read(text)
+  page.clear_signatures()
   span = page.find_drawing() else fail BadDrawing.empty
   edges = page.possible_edges(span)
   page.keep_only(span)
@@ -294,20 +295,24 @@ fn refuse_strays(marks: [Mark], row: Size) {
   fail BadDrawing.fault(fault, Point { row, column })
 }
 
-// The characters as they were typed.
-type Page { rows: List<List<Mark>> }
+// The characters as they were typed. A row's depth is the number of > that it begins with.
+type Page { rows: List<List<Mark>>, depths: List<Size> }
+  claim @depths.size == @rows.size
 
 const byte_order_mark = "\u{feff}"
 
 fn Page.read(text: Str) -> Page {
-  var rows = List<List<Mark>>()
+  var rows = List<List<Mark>>(), depths = List<Size>()
   for line in text.trim_prefix(byte_order_mark).lines() {
-    var marks = List<Mark>(), is_in_margin = true
+    var marks = List<Mark>(), is_in_margin = true, depth: Size = 0
     for character in line.chars {
       // Mail programs put > before a quoted line, and swap spaces for ones that don't break.
       mark: Mark = match character {
         ' ' | '\u{a0}' => :space
-        '>' if is_in_margin => :space
+        '>' if is_in_margin => {
+          depth += 1
+          :space
+        }
         '-' => :dash
         '|' => :bar
         '+' => :plus
@@ -321,9 +326,10 @@ fn Page.read(text: Str) -> Page {
     }
 
     rows.push(marks)
+    depths.push(depth)
   }
 
-  Page { rows }
+  Page { rows, depths }
 }
 
 fn Page.mark(self, at: Point) -> Mark {

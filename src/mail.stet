@@ -5,20 +5,19 @@ part of drawing
 data Span { first: Size, last: Size }
 
 fn Page.find_drawing(self) -> Span? {
-  // Above the signature, only words and blank lines are skipped, and all of those at either end.
-  claim every row in 0..@signature_start() {
-    if is_drawn(@rows[row]) { result is some(span) and span.first <= row <= span.last }
+  // Only words and blank lines are skipped, and all of those at either end.
+  claim every row, marks in @rows {
+    if is_drawn(marks) { result is some(span) and span.first <= row <= span.last }
   }
 
   claim if result is some(span) {
-    span.first <= span.last < @signature_start()
+    span.first <= span.last < @rows.size
       and is_drawn(@rows[span.first])
       and is_drawn(@rows[span.last])
   }
 
-  body = @rows[..@signature_start()]
-  first = try body.find_where(marks => is_drawn(marks))
-  last = try body.find_last_where(marks => is_drawn(marks))
+  first = try @rows.find_where(marks => is_drawn(marks))
+  last = try @rows.find_last_where(marks => is_drawn(marks))
   Span { first, last }
 }
 
@@ -32,7 +31,7 @@ fn is_drawn(marks: [Mark]) -> Bool {
 
 // The other rows are emptied and not removed, so that places still count from the top of the file.
 fn Page.keep_only(edit self, span: Span) {
-  claim @rows.size == (old @rows).size
+  claim @rows.size == (old @rows).size and @depths == old @depths
   claim every row, marks in @rows {
     if span.first <= row <= span.last { marks == (old @rows)[row] } else { marks.is_empty() }
   }
@@ -42,27 +41,59 @@ fn Page.keep_only(edit self, span: Span) {
   }
 }
 
-// Returns the number of rows if there's no signature.
-fn Page.signature_start(self) -> Size {
-  claim result <= @rows.size
-  claim if @rows.get(result) is some(marks) {
-    any column in 0..marks.size {
-      has_lone_dashes(marks, column) and not @is_strand(result, column)
+fn Page.clear_signatures(edit self) {
+  claim @rows.size == (old @rows).size and @depths == old @depths
+  claim every row, marks in @rows {
+    if (old self).signatures()[row] is none { marks == (old @rows)[row] } else { marks.is_empty() }
+  }
+
+  starts = @signatures()
+  for row, start in starts {
+    if start is not none { @rows[row].clear() }
+  }
+}
+
+// For each row that's in a signature, this gives the row of that signature's --.
+fn Page.signatures(self) -> List<Size?> {
+  claim result.size == @rows.size
+
+  // A signature goes on until a line leaves its quote. Any other line begins one just if it's a
+  // lone -- that isn't a strand.
+  claim every row, found in result {
+    above = if row > 0 { result[row - 1] } else { none }
+    if above is some(start) and not @leaves_quote(row, start) {
+      found == above
+    } else {
+      found == if @begins_signature(row, above is not none) { some(row) } else { none }
     }
   }
 
-  claim every row, marks in @rows[..result] {
-    every column in 0..marks.size {
-      if has_lone_dashes(marks, column) { @is_strand(row, column) }
+  var starts = List<Size?>(), open: Size? = none
+  for row in 0..@rows.size {
+    goes_on = open is some(start) and not @leaves_quote(row, start)
+    if not goes_on {
+      open = if @begins_signature(row, open is not none) { row } else { none }
     }
+
+    starts.push(open)
   }
 
-  for row, marks in @rows {
-    column = find_lone_dashes(marks) else continue
-    if not @is_strand(row, column) { return row }
+  starts
+}
+
+// A line of just > is more than blanks here, since it shows how deep the quote is.
+fn Page.leaves_quote(self, row: Size, start: Size) -> Bool {
+  is_blank = @depths[row] == 0 and @rows[row].all(mark => mark == :space)
+  not is_blank and @depths[row] < @depths[start]
+}
+
+fn Page.begins_signature(self, row: Size, follows_signature: Bool) -> Bool {
+  claim result == any column in 0..@rows[row].size {
+    has_lone_dashes(@rows[row], column) and not @is_strand(row, column, follows_signature)
   }
 
-  @rows.size
+  column = find_lone_dashes(@rows[row]) else return false
+  not @is_strand(row, column, follows_signature)
 }
 
 spec fn has_lone_dashes(marks: [Mark], start: Int) -> Bool {
@@ -84,9 +115,11 @@ fn find_lone_dashes(marks: [Mark]) -> Size? {
 
 // A lone -- is also the top or the bottom of a narrow loop whose corners aren't +. Taking that for
 // a signature would drop loops with no warning, so this looks for the bars that go with it, even
-// in a drawing that has a slip or a label.
-fn Page.is_strand(self, row: Size, column: Size) -> Bool {
+// in a drawing that has a slip or a label. Those in a signature above it don't count.
+fn Page.is_strand(self, row: Size, column: Size, follows_signature: Bool) -> Bool {
   for side in [row - 1, row + 1] {
+    if side < row and follows_signature { continue }
+
     marks = @rows.get(side) else continue
     if marks.get(column - 1) == :bar and marks.get(column + 2) == :bar { return true }
 

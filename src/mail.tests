@@ -76,7 +76,8 @@ test "the words and the signature of a mail change nothing but the line numbers"
       above = random_words(edit rng)
       var below = random_words(edit rng).map(line => "{quote}{line}")
       if rng.below(2) == 0 {
-        below += ["{quote}-- ", "Topology group"] + lines + random_words(edit rng)
+        below += behind(quote, "-- \nTopology group") + lines
+        below += random_words(edit rng).map(line => "{quote}{line}")
       }
 
       alone = trace.follow_loops(drawing.read(lines.join("\n")))
@@ -89,7 +90,8 @@ test "the words and the signature of a mail change nothing but the line numbers"
 }
 
 test "a signature is skipped, whatever it has in it" {
-  start = each("--", "-- ", "   --", "> > --\u{a0}", ">--", "--\r")
+  (margin, start) =
+    each(("", "--"), ("", "-- "), ("", "   --"), ("> > ", "--\u{a0}"), (">", "--"), ("", "--\r"))
   signature = each(
     "",
     "--------\n:-)",
@@ -104,7 +106,18 @@ test "a signature is skipped, whatever it has in it" {
     "Al\n --\n|  |\n --",
   )
 
-  expect loops_in(["+-+", "| |", "+-+", start, signature]) == 1
+  expect loops_in(behind("", "+-+\n| |\n+-+") + behind(margin, "{start}\n{signature}")) == 1
+}
+
+test "a quoted signature ends at a line with fewer >, unless that has only blanks" {
+  expect loops_in(["> > --", "> > Al", each("> Hi", "Hi", ">"), ">> +-+", ">> | |", ">> +-+"]) == 1
+  expect drawing.read(
+    "> > --\n{each("", " \u{a0}", ">>", ">>> Al")}\n>> +-+\n>> | |\n>> +-+"
+  ) fails BadDrawing.empty
+}
+
+test "a bar in a quoted signature doesn't make a strand of the next --" {
+  expect loops_in(["+-+", "| |", "+-+", "> --", "> Al", "> |", "--", "Bo", "-----"]) == 1
 }
 
 // Each message quotes the one before it, and may have words, a drawing and a signature.
