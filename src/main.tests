@@ -466,3 +466,13 @@ test "show reads a reply between a quoted signature and its own" with scenarios 
     ])
   })
 }
+
+test "a reply's drawing isn't joined to the one that it quotes" with scenarios {
+  with_samples(() => {
+    write_file("mail.txt", "{quoted(Sample.trefoil.drawn())}\n{Sample.mirrored_trefoil.drawn()}")
+    expect run_command("simplify mail.txt") == refused(
+      1,
+      "mail.txt: line 11, column 9: the quoting differs from the drawing's first line, so this may be another drawing",
+    )
+  })
+}
