@@ -242,3 +242,32 @@ test "a letter that's typed into a drawing never gives some other knot" (
     }
   }
 }
+
+type Depth = Int where 0 <= it <= 3
+
+// Every margin is as wide, so the strands join up however they're quoted.
+test "a drawing is read just if each of its lines with a mark is quoted as deeply" (
+  size: SmallSize,
+  seed: u64,
+  depth: Depth,
+  other_depth: Depth,
+) {
+  var rng = random.new(seed)
+  page = "{Grid.random(size, seed).drawn().trim_end()}\n\n{Grid.random(size, ~seed).drawn()}"
+  (margin, other_margin) = (">".repeat(depth).pad_end(4), ">".repeat(other_depth).pad_start(4))
+  lines = behind(margin, page)
+  for first in 1..lines.size {
+    for end in [first + 1, first + 1 + rng.below(lines.size - first), lines.size] {
+      var mail = copy lines
+      for row in first..end { mail[row] = "{other_margin}{lines[row][4..]}" }
+      marked = mail[first..end].find_where(line => not line[4..].is_blank())
+      if depth != other_depth and marked is some(offset) {
+        row = first + offset
+        column = mail[row].bytes.find_where(mark => "-|+".has(mark)) else panic("it has a mark")
+        expect outcome(mail).starts_with("{Point { row, column }}: the quoting differs")
+      } else {
+        expect outcome(mail) == outcome(lines)
+      }
+    }
+  }
+}
