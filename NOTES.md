@@ -18,6 +18,7 @@
 7. The wording of a greeting or a signature never changes a code, a count, a polynomial or a verdict.
 8. Every line and column that's printed counts from the top of the file as it was given.
 9. A quoted signature never hides anything outside its quote.
+10. Two drawings that are quoted to different depths are never read as one link.
 
 ## Other rules
 - A drawing that doesn't fit the format in README.md is refused, and never guessed at.
@@ -49,9 +50,9 @@
 - Within that limit a polynomial takes under ten seconds, and 20 crossings feel instant.
 - `compare` says that two drawings may be mirror images just when their polynomials are the only
   difference, and one is the other with 1/t for t.
-- Only the first fault in a drawing is reported. Stray characters come first, then bad corners, and
-  then loose ends and bad gaps, each in reading order. A gap takes its turn at the strand's end just
-  before it. Columns count characters, from 1.
+- Only the first fault in a drawing is reported. Stray characters come first, then a difference in
+  quoting, then bad corners, and then loose ends and bad gaps, each in reading order. A gap takes its
+  turn at the strand's end just before it. Columns count characters, from 1.
 - Crossings are numbered in the order they're first met, and keep their numbers when twists are
   removed.
 - A dash or a bar that touches just one dash at its side and one bar above or below could be a corner

@@ -18,6 +18,7 @@ pub table Fault | message: LogLine {
   loose_end     | "the strand stops here, and nothing carries it on"
   empty_gap     | "nothing passes over the gap that begins here"
   crossed_gaps  | "two gaps cross here, so neither strand is on top"
+  mixed_quoting | "the quoting differs from the drawing's first line, so this may be another drawing"
 }
 
 pub type BadDrawing = empty | fault(Fault, Point)
@@ -81,6 +82,7 @@ pub fn read(text: Str) -> Drawing {
   edges = page.possible_edges(span)
   page.keep_only(span)
   for row, marks in page.rows { refuse_strays(marks, row) }
+  page.refuse_mixed_quoting(page.depths[span.first])
 
   picture = page.first_reading()
   for (row, marks) in edges {

@@ -41,6 +41,18 @@ fn Page.keep_only(edit self, span: Span) {
   }
 }
 
+// A reply's drawing may come straight after the one that it quotes, with no words between them.
+fn Page.refuse_mixed_quoting(self, depth: Size) {
+  claim succeeds == every row, marks in @rows {
+    @depths[row] == depth or every mark in marks { mark == :space }
+  }
+
+  for row, marks in @rows {
+    column = marks.find_where(mark => mark != :space) else continue
+    if @depths[row] != depth { fail BadDrawing.fault(:mixed_quoting, Point { row, column }) }
+  }
+}
+
 fn Page.clear_signatures(edit self) {
   claim @rows.size == (old @rows).size and @depths == old @depths
   claim every row, marks in @rows {

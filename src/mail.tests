@@ -176,9 +176,14 @@ test "a drawing below a signature is skipped with it" {
 }
 
 test "the top or the bottom of a narrow loop doesn't begin a signature" {
-  narrow = each(" --\n|  |\n --", "--\n||\n--", "--\n| |\n--", "> >  --\n> > |  |\n> >  --")
-  expect loops_in([narrow]) == 1
-  expect loops_in(["Two:", "+-+", "| |", "+-+", "", narrow, "-- ", "Al", "====="]) == 2
+  (margin, narrow) = each(
+    ("", " --\n|  |\n --"),
+    ("", "--\n||\n--"),
+    ("", "--\n| |\n--"),
+    ("> > ", " --\n|  |\n --"),
+  )
+  expect loops_in(behind(margin, narrow)) == 1
+  expect loops_in(behind(margin, "Two:\n+-+\n| |\n+-+\n\n{narrow}") + ["-- ", "Al", "====="]) == 2
 }
 
 test "a narrow loop is kept even if the drawing would join up without its last line" {
@@ -270,4 +275,9 @@ test "a drawing is read just if each of its lines with a mark is quoted as deepl
       }
     }
   }
+}
+
+test "only a stray character is reported ahead of a difference in quoting" {
+  expect_refused(["> +", "> -", ">", "  |"], :mixed_quoting, 4, 3)
+  expect_refused(["> +", "> -", ">", "  |", "> |*"], :unknown_mark, 5, 4)
 }
