@@ -476,3 +476,15 @@ test "a reply's drawing isn't joined to the one that it quotes" with scenarios {
     )
   })
 }
+
+test "notes beside a loop don't make it vanish" with scenarios {
+  with_samples(() => {
+    (noted, place) = each(
+      ("+--+  This is the\n|  |  second loop,\n+--+  unlinked.\n", "line 11, column 7"),
+      ("--\n|| loop\n--\n", "line 12, column 4"),
+    )
+    write_file("mail.txt", "{Sample.trefoil.drawn()}\n{noted}")
+    expect run_command("show mail.txt")
+      == refused(1, "mail.txt: {place}: a drawing can only have -, |, + and spaces")
+  })
+}
