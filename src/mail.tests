@@ -281,3 +281,36 @@ test "only a stray character is reported ahead of a difference in quoting" {
   expect_refused(["> +", "> -", ">", "  |"], :mixed_quoting, 4, 3)
   expect_refused(["> +", "> -", ">", "  |", "> |*"], :unknown_mark, 5, 4)
 }
+
+// Puts a note after each of the lines that are wanted. This also returns where the first note is.
+fn with_notes(page: Str, edit rng: random.Rng, is_wanted: fn(Int) -> Bool) -> (List<Text>, Point?) {
+  notes = ["A", "loop", "left-handed", "(lk = +1)", "K | L"]
+  var lines = behind("", page), first: Point? = none
+  for row in 0..lines.size {
+    if not is_wanted(row) { continue }
+
+    if first is none { first = Point { row, column: lines[row].size + 2 } }
+    lines[row] += "  {notes[rng.below(notes.size)]}"
+  }
+
+  (lines, first)
+}
+
+// Two drawings are stacked, so that the page is still correct if all of one is skipped.
+test "notes beside any of a drawing's lines are refused at the first" (size: SmallSize, seed: u64) {
+  var rng = random.new(seed)
+  narrow = ["--\n||\n--", " --\n|  |\n --", "--\n| |\n--", "|-|\n|-|"]
+  for corner in ["+", "-", "|", " "] {
+    drawn = Grid.random(size, seed).drawn(2 + rng.below(2)).replace("+", corner).trim_end()
+    other = narrow[rng.below(narrow.size)]
+    for page in ["{drawn}\n\n{other}", "{other}\n\n{drawn}"] {
+      for cut in 0..page.lines().size {
+        for rows in [(0, cut), (cut, cut), (cut, page.size)] {
+          (lines, some(at)) =
+            with_notes(page, edit rng, row => rows.0 <= row <= rows.1) else continue
+          expect_refused(lines, :unknown_mark, at.row + 1, at.column + 1)
+        }
+      }
+    }
+  }
+}
