@@ -4,6 +4,9 @@
 1. A quoted signature ends before a line that has "more than blanks" and fewer `>`. A line of just
    `>` is taken to have more than blanks, so it ends a signature that began with `> > --`. That hides
    the least. Is that right?
+2. A `--` with a bar at each end is a loop's top or bottom, and so doesn't begin a signature. That
+   also refuses a signature that opens with `|| Topology group ||`, or that comes straight below a
+   drawing's last line of `|-|`. Is that cost acceptable?
 
 ## Rules that must always hold
 1. Every crossing is visited exactly twice, once over and once under.
@@ -66,9 +69,11 @@
 - A signature's lines count as empty, even where they come between two parts of a drawing.
 - A letter is one of Unicode's letters, and a digit one of its decimal digits. A byte that isn't UTF-8
   is neither. A line such as `:-)` or `=====` has no words, so it's refused unless it's in a signature.
+- A loop's top or bottom is a whole run of dashes, with two bars: each is straight above or below an
+  end, or one column outside it. Bars in a signature don't count.
 - A line of just `--` is part of the drawing, and doesn't begin a signature, in three cases. A stray
   character here is any that a drawing can't have.
-  - The line above or below has a bar just outside each of its ends, whatever else that line has.
+  - It's a loop's top or bottom, whatever else the line with the bars has.
   - A bar in the line above or below touches it, straight or at a corner, and that line has no stray
     character. The line below may have one, if the line after it has no words and isn't blank. The
     corner of a box, which is a bar that begins its line as `|-` or ends it as `-|`, doesn't count.

@@ -5,20 +5,42 @@ part of drawing
 data Span { first: Size, last: Size }
 
 fn Page.find_drawing(self) -> Span? {
-  // Only words and blank lines are skipped, and all of those at either end.
-  claim every row, marks in @rows {
-    if is_drawn(marks) { result is some(span) and span.first <= row <= span.last }
+  // Only words and blank lines are skipped, and all of those at either end, but never a line with
+  // a loop's top or bottom.
+  claim every row in 0..@rows.size {
+    if @is_in_drawing(row) { result is some(span) and span.first <= row <= span.last }
   }
 
   claim if result is some(span) {
     span.first <= span.last < @rows.size
-      and is_drawn(@rows[span.first])
-      and is_drawn(@rows[span.last])
+      and @is_in_drawing(span.first)
+      and @is_in_drawing(span.last)
   }
 
-  first = try @rows.find_where(marks => is_drawn(marks))
-  last = try @rows.find_last_where(marks => is_drawn(marks))
-  Span { first, last }
+  kept = List.filled_by(@rows.size, row => @is_in_drawing(row))
+  Span { first: try kept.find(true), last: try kept.find_last_where(is_kept => is_kept) }
+}
+
+fn Page.is_in_drawing(self, row: Size) -> Bool {
+  is_drawn(@rows[row]) or [row - 1, row + 1].any(side => {
+    @rows.get(side) is some(next_line) and has_loop_edge(@rows[row], next_line)
+  })
+}
+
+// Looks for a loop's top or bottom. That's a run of dashes with a bar at each end in the next line,
+// straight or diagonally. One bar can't serve both ends of a lone dash.
+fn has_loop_edge(marks: [Mark], next_line: [Mark]) -> Bool {
+  var start = 0
+  for end, mark in marks {
+    if mark != :dash {
+      start = end + 1
+    } else if marks.get(end + 1) != :dash {
+      left = [start - 1, start].first_where(column => next_line.get(column) == :bar) else continue
+      if [end, end + 1].any(right => right > left and next_line.get(right) == :bar) { return true }
+    }
+  }
+
+  false
 }
 
 // Returns whether the line has something on it, but no words.
@@ -133,7 +155,7 @@ fn Page.is_strand(self, row: Size, column: Size, follows_signature: Bool) -> Boo
     if side < row and follows_signature { continue }
 
     marks = @rows.get(side) else continue
-    if marks.get(column - 1) == :bar and marks.get(column + 2) == :bar { return true }
+    if has_loop_edge(@rows[row], marks) { return true }
 
     // One stray character is taken for a slip if the drawing goes on below it.
     goes_on = side > row and @rows.get(side + 1) is some(next) and is_drawn(next)

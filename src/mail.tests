@@ -64,7 +64,27 @@ fn random_words(edit rng: random.Rng) -> List<Text> {
   lines
 }
 
-test "the words and the signature of a mail change nothing but the line numbers" (
+// A slow model of a loop's top or bottom, which tries every two bars in the lines on either side.
+fn looks_like_loop(lines: [Text], row: Int) -> Bool {
+  line = lines[row].char_list()
+  for side in [row - 1, row + 1] {
+    next_line = (lines.get(side) else continue).char_list()
+    bars = List.filled_by(next_line.size, at => Int(at)).filter(at => next_line[at] == '|')
+    for index, left in bars {
+      for right in bars[index + 1..] {
+        for (left_step, right_step) in [(0, 0), (1, 0), (0, 1), (1, 1)] {
+          (first, last) = (left + left_step, right - right_step)
+          is_run = first <= last < line.size and line[first..last + 1].all(mark => mark == '-')
+          if is_run and line.get(first - 1) != '-' and line.get(last + 1) != '-' { return true }
+        }
+      }
+    }
+  }
+
+  false
+}
+
+test "words and a signature change nothing but the line numbers, unless they look like a loop" (
   size: GridSize,
   seed: u64,
 ) {
@@ -75,13 +95,21 @@ test "the words and the signature of a mail change nothing but the line numbers"
       lines = diagram.drawn(spacing).replace("+", corner).lines().map(line => "{quote}{line}")
       above = random_words(edit rng)
       var below = random_words(edit rng).map(line => "{quote}{line}")
+      body_end = above.size + lines.size + below.size
       if rng.below(2) == 0 {
         below += behind(quote, "-- \nTopology group") + lines
         below += random_words(edit rng).map(line => "{quote}{line}")
       }
 
+      mail = above + lines + below
+      rows = List.filled_by(mail.size, row => Int(row)).filter(row => looks_like_loop(mail, row))
+      if rows.any(row => row < above.size or above.size + lines.size <= row <= body_end) {
+        expect drawing.read(mail.join("\n")) fails BadDrawing.fault(:unknown_mark | :tab, _)
+        continue
+      }
+
       alone = trace.follow_loops(drawing.read(lines.join("\n")))
-      mailed = trace.follow_loops(drawing.read((above + lines + below).join("\n")))
+      mailed = trace.follow_loops(drawing.read(mail.join("\n")))
       expect written(mailed.code) == diagram.written()
       expect mailed.starts + mailed.crossings
         == (alone.starts + alone.crossings).map(at => Point { ..at, row: at.row + above.size })
@@ -100,7 +128,7 @@ test "a signature is skipped, whatever it has in it" {
     "|------|\n| Room |\n|------|",
     "| Room 12 |",
     "| J",
-    "|| Topology group ||",
+    "|= Topology group =|",
     "Al | Room 12\n|",
     "|\\_/|",
     "Al\n --\n|  |\n --",
@@ -157,7 +185,13 @@ test "a thread of replies is read as if its signatures were empty lines" (
 }
 
 test "a signature may come straight after corners that are bars" {
-  expect loops_in(["|-|", "|-|", each("--", " --"), "Al"]) == 1
+  expect loops_in(["|---|", "|---|", each("--", " --"), "Al"]) == 1
+}
+
+test "a -- with a bar at each end is a loop's, and doesn't begin a signature" {
+  expect_refused(["+-+", "| |", "+-+", "--", "|| Topology group ||"], :loose_end, 4, 1)
+  expect_refused(["|-|", "|-|", "--", "Al"], :loose_end, 2, 2)
+  expect_refused(["|-|", "|-|", " --", "Al"], :loose_end, 2, 2)
 }
 
 test "a bar in the words above a signature isn't a strand" {
@@ -201,8 +235,8 @@ test "a broken narrow loop is refused, and not dropped as a signature" {
   expect_refused([whole, " --", "--", "|    |", " ----"], :loose_end, 5, 2)
 }
 
-test "a letter in a drawing's first or last line leaves loose ends" {
-  expect_refused(["+-+ A", "| |", "+-+"], :loose_end, 2, 1)
+test "a letter in a drawing's first or last line leaves loose ends, unless its dashes are whole" {
+  expect_refused(["+-+ A", "| |", "+-+"], :unknown_mark, 1, 5)
   expect_refused(["+-+", "| |", "+x+"], :loose_end, 2, 1)
 }
 
@@ -313,4 +347,9 @@ test "notes beside any of a drawing's lines are refused at the first" (size: Sma
       }
     }
   }
+}
+
+test "a loop's top needs two bars in one line, at the ends of a whole run of dashes" {
+  words = each("a-b\n |c", "a---b\n |c  |", "a----b\n  ||c", "|a\n -- b\nc  |", "a- -b\n|c  |")
+  expect loops_in([words, "", "+-+", "| |", "+-+"]) == 1
 }

@@ -134,9 +134,8 @@ test "every page of three by three characters is refused, or has one loop" {
   }
 
   // These are the square with each corner in any of four styles, and the four places for a box
-  // whose corners touch, such as |-| above |-|. That box also fits above a signature's --, in
-  // either of two places.
-  expect accepted == 4.pow(4) + 4 + 2
+  // whose corners touch, such as |-| above |-|.
+  expect accepted == 4.pow(4) + 4
 }
 
 test "corners can be drawn in any style" (size: GridSize, seed: u64) {
