@@ -488,3 +488,37 @@ test "notes beside a loop don't make it vanish" with scenarios {
       == refused(1, "mail.txt: {place}: a drawing can only have -, |, + and spaces")
   })
 }
+
+test "a label or a typo on a drawing's edge doesn't give another knot" with scenarios {
+  with_samples(() => {
+    (mail, place) = each(
+      ("+-----+\n| +-+ |\n| | | |\n+-- |-+\n  +-+  left-handed\n", "line 5, column 8"),
+      ("+-----+\n| +-+ |\n| | | |\n+-- |-+\n  +xx\n", "line 5, column 4"),
+      ("  +x+\n+-----+\n|     |\n+-- |-+\n  | |\n  +-+\n", "line 1, column 4"),
+      ("  +-+  A\n+-----+\n|     |\n+-- |-+\n  | |\n  +-+\n", "line 1, column 8"),
+      ("+------+\n| +--+ |\n| |  | |\n+--  |-+\n  |  l\n   --\n", "line 5, column 6"),
+      ("   x\n -| |-\n| | | |\n -|-|-\n   -\n", "line 1, column 4"),
+    )
+    write_file("mail.txt", mail)
+    expect run_command("{each("show", "jones")} mail.txt") == refused(
+      1,
+      "mail.txt: {place}: a drawing with mixed corners may go on into this line, so leave an empty line between it and any words",
+    )
+  })
+}
+
+test "words may touch a drawing whose corners are all alike" with scenarios {
+  with_samples(() => {
+    mixed = " " + Sample.hopf.drawn()[1..]
+    write_file("a.txt", "The left-handed one:\n\n{mixed}\nlk = -1\n")
+    plain = Sample.hopf.drawn().replace("+", "-")
+    write_file("b.txt", "The same, with plain corners:\n{plain}lk = -1\n")
+    expect run_command("compare a.txt b.txt") == printed([
+      "Loops: 2 versus 2",
+      "Three-colorings: 3 versus 3",
+      "Linking numbers, without signs or zeros: 1 versus 1",
+      "Jones polynomial, without directions: -t^-1 - t versus -t^-1 - t",
+      "Inconclusive: these counts match, but different knots can share them.",
+    ])
+  })
+}
