@@ -353,3 +353,47 @@ test "a loop's top needs two bars in one line, at the ends of a whole run of das
   words = each("a-b\n |c", "a---b\n |c  |", "a----b\n  ||c", "|a\n -- b\nc  |", "a- -b\n|c  |")
   expect loops_in([words, "", "+-+", "| |", "+-+"]) == 1
 }
+
+// Leaves out some of the lines of bars, so that a strand may go under another straight after a
+// corner. A crossing may have a blank on just one side.
+fn cramped(diagram: Grid, edit rng: random.Rng) -> Text {
+  var page = ""
+  for row, line in diagram.drawn_with_blanks((_, _) => rng.below(2) == 0).trim_end().lines() {
+    if row % 2 == 0 or rng.below(2) == 0 { page.add("{line}\n") }
+  }
+
+  page
+}
+
+// Returns the line with a label, and with a letter in place of one or all of its characters.
+fn slips_in(line: Str) -> List<Text> {
+  labeled: List<Text> = [
+    "{line}  A",
+    "{line} left-handed",
+    "{line}  (lk = +1)",
+    "x".repeat(line.size),
+  ]
+  labeled + List.filled_by(line.size, at => "{line[..at]}x{line[at + 1..]}")
+}
+
+test "a label or a letter in any line of a cramped drawing never gives some other knot" (
+  seed: u64,
+) {
+  set_time_limit(120s)
+  var rng = random.new(seed)
+  for attempt in 0..40 {
+    drawn = cramped(Grid.random(3 + rng.below(3), seed +% u64(attempt)), edit rng)
+    for corner in ["+", "-", "|", " "] {
+      lines = behind("", drawn.replace("+", corner))
+      expected = written(code_of(lines.join("\n"))) catch _ { continue }
+      for row, line in lines {
+        for slip in slips_in(line) {
+          var mail = copy lines
+          mail[row] = slip
+          found = written(code_of(mail.join("\n"))) catch _ { continue }
+          expect found == expected
+        }
+      }
+    }
+  }
+}
