@@ -22,6 +22,8 @@
 8. Every line and column that's printed counts from the top of the file as it was given.
 9. A quoted signature never hides anything outside its quote.
 10. Two drawings that are quoted to different depths are never read as one link.
+11. A drawing with a label or a mistyped letter is refused or read whole, and never read as another
+    knot, but for the limits that README.md gives.
 
 ## Other rules
 - A drawing that doesn't fit the format in README.md is refused, and never guessed at.
@@ -79,10 +81,11 @@
     corner of a box, which is a bar that begins its line as `|-` or ends it as `-|`, doesn't count.
   - One of the next two lines has a bar with no dash beside it and nothing above it, straight or at a
     corner, and there's no stray character down to that line's end.
-- A line of words right above or below a correct drawing is refused, at its first stray character, if
-  it's the drawing's own edge with a slip in it. That's when one of its marks touches a bar that isn't
-  the corner of a box, and either it has just one stray character, or the drawing also joins up with
-  that line's other marks. So the Hopf link above is refused if its last line has a label. Only one
-  line on each side is tried.
+- A line of words straight above or below a correct drawing is refused, at its first stray character,
+  in two cases. The first goes ahead of the second, and the line above ahead of the line below.
+  - The drawing's corners are mixed. The last line of a signature isn't a line of words.
+  - It's the drawing's own edge with a slip in it. That's when one of its marks touches a bar that
+    isn't the corner of a box, and either it has just one stray character, or the drawing also joins
+    up with that line's other marks.
 - CR LF line ends, a byte-order mark and no-break spaces are accepted.
 - Only one of the drawings that `compare` reads can be standard input.

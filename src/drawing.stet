@@ -19,6 +19,7 @@ pub table Fault | message: LogLine {
   empty_gap     | "nothing passes over the gap that begins here"
   crossed_gaps  | "two gaps cross here, so neither strand is on top"
   mixed_quoting | "the quoting differs from the drawing's first line, so this may be another drawing"
+  close_words   | "a drawing with mixed corners may go on into this line, so leave an empty line between it and any words"
 }
 
 pub type BadDrawing = empty | fault(Fault, Point)
@@ -79,16 +80,13 @@ pub fn read(text: Str) -> Drawing {
   var page = Page.read(text)
   page.clear_signatures()
   span = page.find_drawing() else fail BadDrawing.empty
-  edges = page.possible_edges(span)
+  captions = page.captions(span)
   page.keep_only(span)
   for row, marks in page.rows { refuse_strays(marks, row) }
   page.refuse_mixed_quoting(page.depths[span.first])
 
   picture = page.first_reading()
-  for (row, marks) in edges {
-    if page.is_own_edge(marks, row) { refuse_strays(marks, row) }
-  }
-
+  page.refuse_possible_edges(captions, picture.sheet)
   picture
 }
 

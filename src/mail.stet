@@ -201,16 +201,48 @@ fn Page.has_loose_bar_below(self, top: Size) -> Bool {
   false
 }
 
-// A label or a mistyped letter turns a drawing's first or last line into words, and the rest may
-// join up as some other knot. This returns the rows of words that could be such a line.
-fn Page.possible_edges(self, span: Span) -> List<(Size, List<Mark>)> {
-  var found = List<(Size, List<Mark>)>()
+// A line of words straight above or below the drawing, with its first stray character's column.
+data Caption { row: Size, marks: List<Mark>, column: Size, touches_bar: Bool }
+
+fn Page.captions(self, span: Span) -> List<Caption> {
+  var found = List<Caption>()
   for (inside, row) in [(span.first, span.first - 1), (span.last, span.last + 1)] {
     marks = @rows.get(row) else continue
-    if marks.has(:letter) and touches_inner_bar(marks, @rows[inside]) { found.push((row, marks)) }
+    column = marks.find_where(mark => mark.is_stray()) else continue
+    touches_bar = touches_inner_bar(marks, @rows[inside])
+    found.push(Caption { row, marks, column, touches_bar })
   }
 
   found
+}
+
+// A label or a mistyped letter turns a drawing's first or last line into a caption, and the rest
+// may join up as some other knot. Its cut ends are then read as corners, which are seldom in the
+// style of the real ones.
+fn Page.refuse_possible_edges(self, captions: [Caption], sheet: Sheet) {
+  if captions.first() is some(caption) and @has_mixed_corners(sheet) {
+    fail BadDrawing.fault(:close_words, Point { row: caption.row, column: caption.column })
+  }
+
+  for Caption { row, marks, touches_bar, .. } in captions {
+    if touches_bar and @is_own_edge(marks, row) { refuse_strays(marks, row) }
+  }
+}
+
+// A corner's style is the mark that it was typed with.
+fn Page.has_mixed_corners(self, sheet: Sheet) -> Bool {
+  var style: Mark? = none
+  for row, tiles in sheet.rows {
+    for column, tile in tiles {
+      if tile is not :corner(_, _) { continue }
+
+      mark = @mark(Point { row, column })
+      if style is some(earlier) and earlier != mark { return true }
+      style = mark
+    }
+  }
+
+  false
 }
 
 fn touches_inner_bar(marks: [Mark], next_line: [Mark]) -> Bool {

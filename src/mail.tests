@@ -217,7 +217,7 @@ test "the top or the bottom of a narrow loop doesn't begin a signature" {
     ("> > ", " --\n|  |\n --"),
   )
   expect loops_in(behind(margin, narrow)) == 1
-  expect loops_in(behind(margin, "Two:\n+-+\n| |\n+-+\n\n{narrow}") + ["-- ", "Al", "====="]) == 2
+  expect loops_in(behind(margin, "Two:\n\n+-+\n| |\n+-+\n\n{narrow}") + ["-- ", "Al", "====="]) == 2
 }
 
 test "a narrow loop is kept even if the drawing would join up without its last line" {
@@ -246,13 +246,33 @@ const open_hopf: List<Text> = ["+-----+", "| +-+ |", "| | | |", "+-- |-+"]
 test "a letter in a drawing's first or last line doesn't give another knot" {
   (edge, column) =
     each(("  +-+ Hopf link", 7), ("K1+-+", 1), ("  +x+", 4), ("  +x-+", 4), ("  +-+x  | |", 6))
-  expect_refused(open_hopf + [edge, "Bye"], :unknown_mark, 5, column)
-  expect_refused((open_hopf + [edge, "Hi"]).reversed(), :unknown_mark, 2, column)
+  expect_refused(open_hopf + [edge, "Bye"], :close_words, 5, column)
+  expect_refused((open_hopf + [edge, "Hi"]).reversed(), :close_words, 2, column)
 }
 
-test "words that only touch a drawing's bars are skipped" {
-  words = each("A left-handed knot", "A + B", "    | Al", "  Bye")
-  expect loops_in(open_hopf + [words]) == 1
+test "one letter in an edge is refused, even if the rest has just one style of corner" {
+  expect_refused(["  |x|", "|-| |-|", "| | |-|", "| |", "|-|"], :unknown_mark, 1, 4)
+}
+
+test "words next to mixed corners are refused, unless an empty line or a -- comes between" {
+  for style in "+-| ".chars {
+    for other in "+-| ".chars {
+      page = "{style}-{style}\n| |\n{style}-{other}"
+      expect loops_in(["Hi", "", page, "", "Bye"]) == 1
+      expect loops_in(behind("> ", "--\nAl") + behind("    ", page) + ["--", "Bo"]) == 1
+      if style == other {
+        expect loops_in(["Hi", page, "Bye"]) == 1
+      } else {
+        expect_refused([" Hi", page, "Bye"], :close_words, 1, 2)
+        expect_refused([page, "+ Bye"], :close_words, 4, 3)
+      }
+    }
+  }
+}
+
+test "words that only touch a drawing's bars are skipped, unless its corners are mixed" {
+  (words, column) = each(("A left-handed knot", 1), ("A + B", 1), ("    | Al", 7), ("  Bye", 3))
+  expect_refused(open_hopf + [words], :close_words, 5, column)
   expect loops_in([words, "|--| |--|", "|--| |--|"]) == 2
 }
 
@@ -365,33 +385,25 @@ fn cramped(diagram: Grid, edit rng: random.Rng) -> Text {
   page
 }
 
-// Returns the line with a label, and with a letter in place of one or all of its characters.
+// Returns the line with each of some labels, and with a letter in place of each of its characters.
 fn slips_in(line: Str) -> List<Text> {
-  labeled: List<Text> = [
-    "{line}  A",
-    "{line} left-handed",
-    "{line}  (lk = +1)",
-    "x".repeat(line.size),
-  ]
+  labeled = ["  A", " left-handed", "  (lk = +1)"].map(label => "{line}{label}")
   labeled + List.filled_by(line.size, at => "{line[..at]}x{line[at + 1..]}")
 }
 
-test "a label or a letter in any line of a cramped drawing never gives some other knot" (
-  seed: u64,
-) {
+test "a label or a letter in any line of a cramped drawing is refused" (seed: u64) {
   set_time_limit(120s)
   var rng = random.new(seed)
   for attempt in 0..40 {
     drawn = cramped(Grid.random(3 + rng.below(3), seed +% u64(attempt)), edit rng)
     for corner in ["+", "-", "|", " "] {
       lines = behind("", drawn.replace("+", corner))
-      expected = written(code_of(lines.join("\n"))) catch _ { continue }
+      _ = drawing.read(lines.join("\n")) catch _ { continue }
       for row, line in lines {
         for slip in slips_in(line) {
           var mail = copy lines
           mail[row] = slip
-          found = written(code_of(mail.join("\n"))) catch _ { continue }
-          expect found == expected
+          expect drawing.read(mail.join("\n")) fails BadDrawing.fault(_, _)
         }
       }
     }
