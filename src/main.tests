@@ -522,3 +522,15 @@ test "words may touch a drawing whose corners are all alike" with scenarios {
     ])
   })
 }
+
+test "a rule or a mark of snipping doesn't get a mail refused" with scenarios {
+  with_samples(() => {
+    below = "________________________________\nFrom: Al\nSubject: a left-handed knot?\n"
+    write_file("mail.txt", "> [...]\n\nHere it is.\n{Sample.trefoil.drawn()}{below}")
+    expect run_command("jones mail.txt") == printed([
+      "Jones polynomial: t + t^3 - t^4",
+      "Determinant: 3",
+      "Crossings needed: at least 3",
+    ])
+  })
+}
