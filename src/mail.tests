@@ -50,15 +50,19 @@ test "words alone are no drawing" {
   expect drawing.read(each("Hello", "> Hello\n>\n\n\u{a0}\n1 + 1\n")) fails BadDrawing.empty
 }
 
-// Each line is blank, or has a letter among characters that could be taken for strands.
+// Each line is blank, or has no marks, or has a letter among characters that could be strands.
 fn random_words(edit rng: random.Rng) -> List<Text> {
   pieces = [" ", " ", "-", "--", "|", "+", ">", "\t", ",", "a", "Я", "4"]
+  unmarked = [" ", ">", "\t", "_", "=", "[...]", "*", "—", "\u{fffd}"]
   var lines = List<Text>()
   for _ in 0..rng.below(4) {
     var line = List<Str>()
     for _ in 0..rng.below(12) { line.push(pieces[rng.below(pieces.size)]) }
     if not line.is_empty() { line.insert(rng.below(line.size + 1), "w") }
     lines.push(line.join(""))
+    if rng.below(3) == 0 {
+      lines.push(List.filled_by(rng.below(4), _ => unmarked[rng.below(unmarked.size)]).join(""))
+    }
   }
 
   lines
