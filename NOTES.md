@@ -67,10 +67,10 @@
 - A strand may go under another straight after a `+`, unless strands run past both sides of the `+`.
 - A `>` that comes before a line's first mark counts as a blank, so a quote has to be as wide on each
   line. It's never an arrow. Blanks between the `>` don't change how many a line begins with.
-- A tab isn't a blank, so `--` with a tab doesn't begin a signature.
+- A tab isn't a blank. So a line of just a tab is words, and `--` with a tab doesn't begin a signature.
 - A signature's lines count as empty, even where they come between two parts of a drawing.
 - A letter is one of Unicode's letters, and a digit one of its decimal digits. A byte that isn't UTF-8
-  is neither. A line such as `:-)` or `=====` has no words, so it's refused unless it's in a signature.
+  is neither. A line such as `:-)` or `-----` isn't words, so it's refused unless it's in a signature.
 - A loop's top or bottom is a whole run of dashes, with two bars: each is straight above or below an
   end, or one column outside it. Bars in a signature don't count.
 - A line of just `--` is part of the drawing, and doesn't begin a signature, in three cases. A stray

@@ -147,7 +147,7 @@ test "other characters are refused" {
 }
 
 test "a stray character is reported before a bad corner, and that before a loose end" {
-  expect_fault(["-", "", "+", "", "*"], :unknown_mark, 5, 1)
+  expect_fault(["-", "", "+", "", "*-"], :unknown_mark, 5, 1)
   expect_fault(["-", "", "+"], :bad_corner, 3, 1)
   expect_fault(["  -", "", "-"], :loose_end, 1, 3)
 }
@@ -157,7 +157,7 @@ test "a stray dash beside a corner is the fault, though the two could be the end
 }
 
 test "a column counts characters, and not bytes" {
-  expect_fault(["\u{feff}\u{a0}\u{a0}*"], :unknown_mark, 1, 3)
+  expect_fault(["\u{feff}\u{a0}\u{a0}*-"], :unknown_mark, 1, 3)
 }
 
 test "a blank page is refused" { expect read(each("", "\n", "  \n ")) fails BadDrawing.empty }

@@ -43,12 +43,13 @@ fn has_loop_edge(marks: [Mark], next_line: [Mark]) -> Bool {
   false
 }
 
-// Returns whether the line has something on it, but no words.
+// Returns whether the line is neither blank nor words.
 fn is_drawn(marks: [Mark]) -> Bool {
   claim result
-    == ((every mark in marks { mark != :letter }) and any mark in marks { mark != :space })
+    == ((every mark in marks { mark != :letter })
+      and any mark in marks { mark is :dash | :bar | :plus })
 
-  not marks.has(:letter) and marks.any(mark => mark != :space)
+  not marks.has(:letter) and marks.any(mark => mark is :dash | :bar | :plus)
 }
 
 // The other rows are emptied and not removed, so that places still count from the top of the file.

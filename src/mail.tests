@@ -35,9 +35,21 @@ test "one letter or digit, in any alphabet, makes a line of words" {
   expect loops_in([words, "+-+", "| |", "+-+", words]) == 1
 }
 
-test "a line with no letter or digit isn't skipped" {
-  expect_refused(["Hello", ":-)", "+-+", "| |", "+-+"], :unknown_mark, 2, 1)
-  expect_refused(["+-+", "| |", "+-+", "\t", "Bye"], :tab, 4, 1)
+test "a line with no dash, bar or plus is a line of words" {
+  words = each("________", "> [...]", "\t", ":)", "—", "= =")
+  expect loops_in([words, "+-+", "| |", "+-+", words]) == 1
+  expect drawing.read(words) fails BadDrawing.empty
+}
+
+test "a line with no dash, bar or plus is refused wherever words are" {
+  expect_refused(["+-+", "| |", "+-+", "____", "+-+", "| |", "+-+"], :unknown_mark, 4, 1)
+  expect_refused(["+-+", "| |", "+-+", "\t", "+-+", "| |", "+-+"], :tab, 4, 1)
+  expect_refused(["+-+", "| |", "+--", each(" ____", " \t")], :close_words, 4, 2)
+}
+
+test "a line with a dash, bar or plus, and no letter or digit, isn't skipped" {
+  expect_refused(["Hello", each(":-)", ":|", "(+)"), "+-+", "| |", "+-+"], :unknown_mark, 2, 1)
+  expect_refused(["+-+", "| |", "+-+", "\t--", "Bye"], :tab, 4, 1)
   expect_refused(["+-+", "| |", "+-+", "Bye", "---"], :unknown_mark, 4, 1)
 }
 
