@@ -84,8 +84,7 @@
 - A line of words straight above or below a correct drawing is refused, at its first stray character,
   in two cases. The first goes ahead of the second, and the line above ahead of the line below.
   - The drawing's corners are mixed. The last line of a signature isn't a line of words.
-  - It's the drawing's own edge with a slip in it. That's when one of its marks touches a bar that
-    isn't the corner of a box, and either it has just one stray character, or the drawing also joins
-    up with that line's other marks.
+  - It's the drawing's own edge with a slip in it. That's when it has just one stray character, and
+    one of its marks touches a bar that isn't the corner of a box.
 - CR LF line ends, a byte-order mark and no-break spaces are accepted.
 - Only one of the drawings that `compare` reads can be standard input.

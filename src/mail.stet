@@ -202,32 +202,31 @@ fn Page.has_loose_bar_below(self, top: Size) -> Bool {
   false
 }
 
-// A line of words straight above or below the drawing, with its first stray character's column.
-data Caption { row: Size, marks: List<Mark>, column: Size, touches_bar: Bool }
+// A line of words straight above or below the drawing. It may be the drawing's own first or last
+// line, with a label or a mistyped letter.
+data Caption { first_stray: Point, is_slip: Bool }
 
 fn Page.captions(self, span: Span) -> List<Caption> {
   var found = List<Caption>()
   for (inside, row) in [(span.first, span.first - 1), (span.last, span.last + 1)] {
     marks = @rows.get(row) else continue
     column = marks.find_where(mark => mark.is_stray()) else continue
-    touches_bar = touches_inner_bar(marks, @rows[inside])
-    found.push(Caption { row, marks, column, touches_bar })
+    is_slip = marks.count(mark => mark.is_stray()) == 1 and touches_inner_bar(marks, @rows[inside])
+    found.push(Caption { first_stray: Point { row, column }, is_slip })
   }
 
   found
 }
 
-// A label or a mistyped letter turns a drawing's first or last line into a caption, and the rest
-// may join up as some other knot. Its cut ends are then read as corners, which are seldom in the
-// style of the real ones.
+// Without its edge, a drawing may join up as some other knot. The cut ends are then read as
+// corners, which are seldom in the style of the real ones.
 fn Page.refuse_possible_edges(self, captions: [Caption], sheet: Sheet) {
   if captions.first() is some(caption) and @has_mixed_corners(sheet) {
-    fail BadDrawing.fault(:close_words, Point { row: caption.row, column: caption.column })
+    fail BadDrawing.fault(:close_words, caption.first_stray)
   }
 
-  for Caption { row, marks, touches_bar, .. } in captions {
-    if touches_bar and @is_own_edge(marks, row) { refuse_strays(marks, row) }
-  }
+  slip = captions.first_where(caption => caption.is_slip) else return
+  fail BadDrawing.fault(:unknown_mark, slip.first_stray)
 }
 
 // A corner's style is the mark that it was typed with.
@@ -251,21 +250,6 @@ fn touches_inner_bar(marks: [Mark], next_line: [Mark]) -> Bool {
     if mark is :dash | :bar | :plus and has_inner_bar(next_line, column - 1, column + 1) {
       return true
     }
-  }
-
-  false
-}
-
-// A row with one stray character is taken for a slip. One with more has a label if the page is also
-// a correct drawing with the row's other marks.
-fn Page.is_own_edge(self, marks: [Mark], row: Size) -> Bool {
-  if marks.count(mark => mark.is_stray()) == 1 { return true }
-
-  var page = copy self
-  page.rows[row] = marks.map(mark => if mark.is_stray() { Mark.space } else { mark })
-  for bends in Bends.all {
-    _ = page.joined_up(bends) catch _ { continue }
-    return true
   }
 
   false
