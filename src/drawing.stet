@@ -77,6 +77,28 @@ pub fn read(text: Str) -> Drawing {
   claim never panics
   claim terminates
 
+  spec typed = Page.read(text)
+
+  // Two drawings that are quoted to different depths are never read as one link.
+  claim if succeeds {
+    every one: Point, other: Point {
+      if result.shows_stroke(one) and result.shows_stroke(other) {
+        typed.depths[one.row] == typed.depths[other.row]
+      }
+    }
+  }
+
+  // A line of strands is read, unless it's within the quote of a -- above it.
+  claim if succeeds {
+    every at: Point {
+      if 0 <= at.row < typed.rows.size
+          and is_drawn(typed.rows[at.row])
+          and not typed.is_below_dashes(at.row) {
+        can_show(typed.mark(at), result.sheet.tile(at))
+      }
+    }
+  }
+
   var page = Page.read(text)
   page.clear_signatures()
   span = page.find_drawing() else fail BadDrawing.empty
@@ -88,6 +110,10 @@ pub fn read(text: Str) -> Drawing {
   picture = page.first_reading()
   page.refuse_possible_edges(captions, picture.sheet)
   picture
+}
+
+spec fn Drawing.shows_stroke(self, at: Point) -> Bool {
+  @sheet.tile(at) is :stroke(_) | :crossing(_)
 }
 
 fn Page.first_reading(self) -> Drawing {

@@ -103,6 +103,10 @@ fn Page.signatures(self) -> List<Size?> {
     }
   }
 
+  claim every row, found in result {
+    if found is some(start) { @is_in_quote(start, row) }
+  }
+
   var starts = List<Size?>(), open: Size? = none
   for row in 0..@rows.size {
     goes_on = open is some(start) and not @leaves_quote(row, start)
@@ -129,6 +133,21 @@ fn Page.begins_signature(self, row: Size, follows_signature: Bool) -> Bool {
 
   column = find_lone_dashes(@rows[row]) else return false
   not @is_strand(row, column, follows_signature)
+}
+
+// This line or one above is just --, and each line from there to here is quoted at least as deeply,
+// or has nothing in it.
+spec fn Page.is_below_dashes(self, row: Int) -> Bool {
+  any start in 0..=row { @is_in_quote(start, row) }
+}
+
+spec fn Page.is_in_quote(self, start: Int, last: Int) -> Bool {
+  0 <= start <= last < @rows.size
+    and (any column in 0..@rows[start].size { has_lone_dashes(@rows[start], column) })
+    and every row in start..=last {
+      @depths[row] >= @depths[start]
+        or (@depths[row] == 0 and every mark in @rows[row] { mark == :space })
+    }
 }
 
 spec fn has_lone_dashes(marks: [Mark], start: Int) -> Bool {
