@@ -64,6 +64,16 @@ expect_line '  loop 1: starts at line 100001, column 1'
 expect_line 'Crossings: 99999'
 expect_line 'Three-colorings: 9'
 
+# The same knot in a reply, below 100,000 quoted signatures and a line of a million hyphens.
+{
+  awk 'BEGIN { for (i = 0; i < 100000; i++) print "> > -- \n> > +-- Room 12 --+\n> [...]" }'
+  echo ',a-,' | widen 1000000
+  cat torus
+} > reply
+"$PROGRAM" show reply > out
+expect_line '  loop 1: starts at line 300002, column 1'
+expect_line 'Crossings: 99999'
+
 # Each of these 200,000 lines of just -- is part of a loop.
 awk 'BEGIN { for (i = 0; i < 100000; i++) print " --\n|  |\n --"; print "--\nAl\n====" }' > narrow
 "$PROGRAM" show narrow > out
