@@ -83,6 +83,16 @@ test "a corner needs no +" {
   expect tiles_of(["|--|", "|  |", "|--|"]) == ["+--+", "|  |", "+--+"]
 }
 
+test "corners may be diagonal neighbors, unless one is a dash and the other a bar" {
+  (a, b) = (each("+", "-", "|", " "), each("+", "-", "|", " "))
+  page = "{a}-{a}\n| |\n{a}-{a}\n   {b}-{b}\n   | |\n   {b}-{b}"
+  if "{a}{b}" is "-|" | "|-" {
+    expect read(page) fails BadDrawing.fault(:loose_end, _)
+  } else {
+    expect read(page) succeeds
+  }
+}
+
 test "a crossing in a tight weave isn't taken for a corner" {
   weave = [
     " +-++-+",
