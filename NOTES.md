@@ -1,13 +1,5 @@
 # Notes
 
-## Open questions
-1. A quoted signature ends before a line that has "more than blanks" and fewer `>`. A line of just
-   `>` is taken to have more than blanks, so it ends a signature that began with `> > --`. That hides
-   the least. Is that right?
-2. A `--` with a bar at each end is a loop's top or bottom, and so doesn't begin a signature. That
-   also refuses a signature that opens with `|| Topology group ||`, or that comes straight below a
-   drawing's last line of `|-|`. Is that cost acceptable?
-
 ## Rules that must always hold
 1. Every crossing is visited exactly twice, once over and once under.
 2. Removing a twist never changes the coloring count or the Jones polynomial.
@@ -17,16 +9,17 @@
 4. Matching counts or polynomials are never presented as proof that two knots are the same.
 5. The signs, linking numbers and coloring count are exactly those of the drawing, however large. So
    is the Jones polynomial, of any drawing that's within its limit.
-6. A broken drawing is refused, with the place that's wrong, and never read as some other knot.
-7. The wording of a greeting or a signature never changes a code, a count, a polynomial or a verdict.
+6. A broken drawing, which includes one with a label or a mistyped letter, is refused with the place
+   that's wrong. It's never guessed at or read as another knot, except as README.md says under
+   "Limits".
+7. The wording of a greeting or a signature never changes a code, a count, a polynomial or a verdict,
+   except as README.md says under "Limits". It can get a mail refused, by the rules on labels and
+   typos there and below.
 8. Every line and column that's printed counts from the top of the file as it was given.
 9. A quoted signature never hides anything outside its quote.
 10. Two drawings that are quoted to different depths are never read as one link.
-11. A drawing with a label or a mistyped letter is refused or read whole, and never read as another
-    knot, but for the limits that README.md gives.
 
 ## Other rules
-- A drawing that doesn't fit the format in README.md is refused, and never guessed at.
 - A typo that makes another correct drawing isn't a broken drawing, and isn't refused. Typing `-`
   for the `|` on top of a crossing switches that crossing, and may give another knot. A file that's
   cut short between two loops just has fewer loops.
@@ -68,6 +61,7 @@
 - A `>` that comes before a line's first mark counts as a blank, so a quote has to be as wide on each
   line. It's never an arrow. Blanks between the `>` don't change how many a line begins with.
 - A tab isn't a blank. So a line of just a tab is words, and `--` with a tab doesn't begin a signature.
+- A line of just `>` has more than blanks, so it ends a signature that began with `> > --`.
 - A signature's lines count as empty, even where they come between two parts of a drawing.
 - A letter is one of Unicode's letters, and a digit one of its decimal digits. A byte that isn't UTF-8
   is neither. A line such as `:-)` or `-----` isn't words, so it's refused unless it's in a signature.
@@ -75,7 +69,8 @@
   end, or one column outside it. Bars in a signature don't count.
 - A line of just `--` is part of the drawing, and doesn't begin a signature, in three cases. A stray
   character here is any that a drawing can't have.
-  - It's a loop's top or bottom, whatever else the line with the bars has.
+  - It's a loop's top or bottom, whatever else the line with the bars has. That holds even above
+    `|| Topology group ||`, or straight below a drawing's last line of `|-|`.
   - A bar in the line above or below touches it, straight or at a corner, and that line has no stray
     character. The line below may have one, if the line after it has no words and isn't blank. The
     corner of a box, which is a bar that begins its line as `|-` or ends it as `-|`, doesn't count.
