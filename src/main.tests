@@ -55,6 +55,37 @@ test "show doesn't list each pair of loops that don't cross" with scenarios {
   })
 }
 
+test "show lists loops that cross but don't wind around each other" with scenarios {
+  with_samples(() => {
+    write_file("a.txt", "{Sample.borromean.drawn()}\n|--|\n|  |\n|--|\n")
+    expect run_command("show a.txt") == printed([
+      "Loops: 4",
+      "  loop 1: starts at line 1, column 1",
+      "  loop 2: starts at line 3, column 9",
+      "  loop 3: starts at line 5, column 5",
+      "  loop 4: starts at line 13, column 1",
+      "Crossings: 6",
+      "  crossing 1: positive, at line 3, column 13",
+      "  crossing 2: negative, at line 5, column 13",
+      "  crossing 3: negative, at line 7, column 9",
+      "  crossing 4: positive, at line 7, column 5",
+      "  crossing 5: positive, at line 9, column 17",
+      "  crossing 6: negative, at line 5, column 9",
+      "Code:",
+      "  loop 1: O1+ U2- O3- U4+",
+      "  loop 2: U1+ O5+ U3- O6-",
+      "  loop 3: U6- O2- U5+ O4+",
+      "  loop 4: no crossings",
+      "Linking numbers:",
+      "  loops 1 and 2: 0",
+      "  loops 1 and 3: 0",
+      "  loops 2 and 3: 0",
+      "  loops that don't cross: 0",
+      "Three-colorings: 9",
+    ])
+  })
+}
+
 test "simplify removes a twist, and keeps the other crossings' numbers" with scenarios {
   with_samples(() => {
     expect run_command("show twisted_trefoil").stdout
@@ -66,6 +97,27 @@ test "simplify removes a twist, and keeps the other crossings' numbers" with sce
       "Code:",
       "  loop 1: O1+ U2+ O3+ U1+ O2+ U3+",
       "Three-colorings: 9",
+    ])
+  })
+}
+
+test "simplify reads a drawing with a byte-order mark and no-break spaces" with scenarios {
+  with_samples(() => {
+    lines = [
+      "\u{feff}+-----+  +----+ +--+",
+      "|     |  |    | |  |",
+      "|  +-\u{a0}|\u{a0}-+  +---+  |",
+      "|  |  |     | |    |",
+      "+--+  +-----+ +----+",
+    ]
+    expect run_command("simplify -", input: lines.join("\n") + "\n") == printed([
+      "Twists removed: 2",
+      "  crossing 1",
+      "  crossing 2",
+      "Crossings left: 0",
+      "Code:",
+      "  loop 1: no crossings",
+      "Three-colorings: 3",
     ])
   })
 }
@@ -439,6 +491,51 @@ test "a signature's box isn't a drawing" with scenarios {
   })
 }
 
+test "show keeps a narrow loop, and skips a signature with a box of bars" with scenarios {
+  with_samples(() => {
+    trefoil = Sample.trefoil.drawn().replace("+", " ")
+    boxed = "--\n|------|\n| Room |\n|------|\n"
+    write_file("mail.txt", "Two loops:\n\n{trefoil}\n --\n|  |\n --\n\n{boxed}")
+    expect run_command("show mail.txt") == printed([
+      "Loops: 2",
+      "  loop 1: starts at line 3, column 1",
+      "  loop 2: starts at line 13, column 1",
+      "Crossings: 3",
+      "  crossing 1: positive, at line 5, column 9",
+      "  crossing 2: positive, at line 7, column 13",
+      "  crossing 3: positive, at line 9, column 5",
+      "Code:",
+      "  loop 1: O1+ U2+ O3+ U1+ O2+ U3+",
+      "  loop 2: no crossings",
+      "Linking numbers:",
+      "  loops that don't cross: 0",
+      "Three-colorings: 27",
+    ])
+  })
+}
+
+test "a -- that may be a broken loop's top is refused, and not skipped" with scenarios {
+  with_samples(() => {
+    (below, column) = each(("-- \n|| Topology group ||\n", 1), (" --\n--\n|    |\n ----\n", 2))
+    write_file("mail.txt", "{Sample.trefoil.drawn()}\n{below}")
+    expect run_command("show mail.txt") == refused(
+      1,
+      "mail.txt: line 11, column {column}: the strand stops here, and nothing carries it on",
+    )
+  })
+}
+
+test "a line of just > ends a deeper signature" with scenarios {
+  with_samples(() => {
+    write_file("mail.txt", "> > --\n> > Al\n>\n{quoted(quoted(Sample.mirrored_trefoil.drawn()))}")
+    expect run_command("jones mail.txt") == printed([
+      "Jones polynomial: -t^-4 + t^-3 + t^-1",
+      "Determinant: 3",
+      "Crossings needed: at least 3",
+    ])
+  })
+}
+
 test "a quoted signature doesn't hide the reply below it" with scenarios {
   with_samples(() => {
     original = quoted("{Sample.trefoil.drawn()}-- \nAl\n")
@@ -504,6 +601,14 @@ test "a label or a typo on a drawing's edge doesn't give another knot" with scen
       1,
       "mail.txt: {place}: a drawing with mixed corners may go on into this line, so leave an empty line between it and any words",
     )
+  })
+}
+
+test "a typo on the edge of a drawing whose corners are all alike is refused" with scenarios {
+  with_samples(() => {
+    write_file("a.txt", "  |x|\n|-| |-|\n| | |-|\n| |\n|-|\n")
+    expect run_command("jones a.txt")
+      == refused(1, "a.txt: line 1, column 4: a drawing can only have -, |, + and spaces")
   })
 }
 
