@@ -315,6 +315,8 @@ type Mark = space | dash | bar | plus | letter | tab | symbol
 
 fn Mark.is_stray(self) -> Bool { self is :letter | :tab | :symbol }
 
+fn stray_count(marks: [Mark]) -> Size { marks.count(mark => mark.is_stray()) }
+
 fn refuse_strays(marks: [Mark], row: Size) {
   column = marks.find_where(mark => mark.is_stray()) else return
   fault: Fault = if marks[column] == :tab { :tab } else { :unknown_mark }
@@ -357,6 +359,9 @@ fn Page.read(text: Str) -> Page {
 
   Page { rows, depths }
 }
+
+// The page is blank beyond the text.
+fn Page.line(self, row: Int) -> [Mark] { @rows.get(row) else [] }
 
 fn Page.mark(self, at: Point) -> Mark {
   marks = @rows.get(at.row) else return :space

@@ -93,13 +93,14 @@ fn Page.signatures(self) -> List<Size?> {
   claim result.size == @rows.size
 
   // A signature goes on until a line leaves its quote. Any other line begins one just if it's a
-  // lone -- that isn't a strand.
+  // lone -- that can't be a strand, going by the lines that aren't in a signature already.
   claim every row, found in result {
     above = if row > 0 { result[row - 1] } else { none }
     if above is some(start) and not @leaves_quote(row, start) {
       found == above
     } else {
-      found == if @begins_signature(row, above is not none) { some(row) } else { none }
+      line_above = if above is none { @line(row - 1) } else { [] }
+      found == if @begins_signature(row, line_above) { some(row) } else { none }
     }
   }
 
@@ -111,7 +112,10 @@ fn Page.signatures(self) -> List<Size?> {
   for row in 0..@rows.size {
     goes_on = open is some(start) and not @leaves_quote(row, start)
     if not goes_on {
-      open = if @begins_signature(row, open is not none) { row } else { none }
+      // If a signature has just ended, its last line counts as empty, since its bars aren't
+      // strands.
+      line_above = if open is none { @line(row - 1) } else { [] }
+      open = if @begins_signature(row, line_above) { row } else { none }
     }
 
     starts.push(open)
@@ -126,13 +130,13 @@ fn Page.leaves_quote(self, row: Size, start: Size) -> Bool {
   not is_blank and @depths[row] < @depths[start]
 }
 
-fn Page.begins_signature(self, row: Size, follows_signature: Bool) -> Bool {
+fn Page.begins_signature(self, row: Size, line_above: [Mark]) -> Bool {
   claim result == any column in 0..@rows[row].size {
-    has_lone_dashes(@rows[row], column) and not @is_strand(row, column, follows_signature)
+    has_lone_dashes(@rows[row], column) and not @may_be_strand(row, column, line_above)
   }
 
   column = find_lone_dashes(@rows[row]) else return false
-  not @is_strand(row, column, follows_signature)
+  not @may_be_strand(row, column, line_above)
 }
 
 // This line or one above is just --, and each line from there to here is quoted at least as deeply,
@@ -168,22 +172,55 @@ fn find_lone_dashes(marks: [Mark]) -> Size? {
 }
 
 // A lone -- is also the top or the bottom of a narrow loop whose corners aren't +. Taking that for
-// a signature would drop loops with no warning, so this looks for the bars that go with it, even
-// in a drawing that has a slip or a label. Those in a signature above it don't count.
-fn Page.is_strand(self, row: Size, column: Size, follows_signature: Bool) -> Bool {
-  for side in [row - 1, row + 1] {
-    if side < row and follows_signature { continue }
+// a signature would drop the loop and all that's below it, with no warning. Text can't settle which
+// it is, so these are guesses. A wrong yes is safer, as it nearly always gets the mail refused.
+fn Page.may_be_strand(self, row: Size, column: Size, line_above: [Mark]) -> Bool {
+  @has_bar_at_each_end(row, line_above)
+    or @is_touched_by_bar(row, column, line_above)
+    or @has_loose_bar_below(row)
+}
 
-    marks = @rows.get(side) else continue
-    if has_loop_edge(@rows[row], marks) { return true }
+// This keeps a whole loop from being dropped. The line with the bars may have anything else too, so
+// a loop with a label, such as `|| loop`, is refused and doesn't vanish.
+fn Page.has_bar_at_each_end(self, row: Size, line_above: [Mark]) -> Bool {
+  has_loop_edge(@rows[row], line_above) or has_loop_edge(@rows[row], @line(row + 1))
+}
 
-    // One stray character is taken for a slip if the drawing goes on below it.
-    goes_on = side > row and @rows.get(side + 1) is some(next) and is_drawn(next)
-    is_unworded = marks.count(mark => mark.is_stray()) <= Int(goes_on)
-    if is_unworded and has_inner_bar(marks, column - 1, column + 2) { return true }
+// This keeps a loop that has lost one of its two bars from being dropped. One bar is weak evidence,
+// as words such as `| Al` can have one, so it has to be in a line with no stray character. The line
+// below may have one typo, such as `x  |`, if the drawing goes on after it.
+fn Page.is_touched_by_bar(self, row: Size, column: Size, line_above: [Mark]) -> Bool {
+  (left, right) = (column - 1, column + 2)
+  if stray_count(line_above) == 0 and has_inner_bar(line_above, left, right) { return true }
+
+  line_below = @line(row + 1)
+  strays = stray_count(line_below)
+  may_be_drawing = strays == 0 or (strays == 1 and is_drawn(@line(row + 2)))
+  may_be_drawing and has_inner_bar(line_below, left, right)
+}
+
+// This keeps a loop from being dropped when a line break has been typed into its top or just below
+// it. That can leave a lone --, and a bar in one of the next two lines that hangs from nothing. The
+// search stops at a stray character, since the rest is then likely to be a signature.
+fn Page.has_loose_bar_below(self, top: Size) -> Bool {
+  for row in top + 1..=top + 2 {
+    marks = @line(row)
+    if marks.any(mark => mark.is_stray()) { return false }
+
+    for column, mark in marks {
+      if mark == :bar and @hangs_from_nothing(Point { row, column }) { return true }
+    }
   }
 
-  @has_loose_bar_below(row)
+  false
+}
+
+// A bar with a dash beside it may be a top corner, which needs nothing above it. If that counted, a
+// mail would be refused whenever its signature opened with a box, such as |------|.
+fn Page.hangs_from_nothing(self, bar: Point) -> Bool {
+  may_be_corner = @mark(bar.step(:west)) == :dash or @mark(bar.step(:east)) == :dash
+  above = bar.step(:north)
+  not may_be_corner and [above.step(:west), above, above.step(:east)].all(at => @mark(at) == :space)
 }
 
 // Looks between two columns, which are both included, for a bar that a strand could run into. One
@@ -201,26 +238,6 @@ fn has_inner_bar(marks: [Mark], from: Int, to: Int) -> Bool {
   false
 }
 
-// A line break that slips into the top of a loop can leave a lone --. Then a bar in one of the next
-// two lines hangs from nothing.
-fn Page.has_loose_bar_below(self, top: Size) -> Bool {
-  for row in top + 1..=top + 2 {
-    marks = @rows.get(row) else return false
-    if marks.any(mark => mark.is_stray()) { return false }
-
-    for column, mark in marks {
-      is_loose = mark == :bar and [column - 1, column, column + 1].all(side => {
-        @mark(Point { row, column: side }) != :dash
-          and @mark(Point { row: row - 1, column: side }) == :space
-      })
-
-      if is_loose { return true }
-    }
-  }
-
-  false
-}
-
 // A line of words straight above or below the drawing. It may be the drawing's own first or last
 // line, with a label or a mistyped letter.
 data Caption { first_stray: Point, is_slip: Bool }
@@ -230,7 +247,7 @@ fn Page.captions(self, span: Span) -> List<Caption> {
   for (inside, row) in [(span.first, span.first - 1), (span.last, span.last + 1)] {
     marks = @rows.get(row) else continue
     column = marks.find_where(mark => mark.is_stray()) else continue
-    is_slip = marks.count(mark => mark.is_stray()) == 1 and touches_inner_bar(marks, @rows[inside])
+    is_slip = stray_count(marks) == 1 and touches_inner_bar(marks, @rows[inside])
     found.push(Caption { first_stray: Point { row, column }, is_slip })
   }
 
