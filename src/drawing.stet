@@ -2,7 +2,7 @@
 import unicode
 import ./grid { Axis, Heading, Point }
 
-part drawing_proofs, mail
+part quoting, signatures, mail, captions, clues, drawing_rule, drawing_proofs
 
 pub type Tile =
   | blank
