@@ -92,7 +92,7 @@ pub fn read(text: Str) -> Drawing {
   claim if succeeds {
     every at: Point {
       if 0 <= at.row < typed.rows.size
-          and is_drawn(typed.rows[at.row])
+          and is_line_of_strands(typed.rows[at.row])
           and not typed.is_below_dashes(at.row) {
         can_show(typed.mark(at), result.sheet.tile(at))
       }

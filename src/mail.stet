@@ -8,27 +8,29 @@ fn Page.find_drawing(self) -> Span? {
   // Only words and blank lines are skipped, and all of those at either end, but never a line with
   // a loop's top or bottom.
   claim every row in 0..@rows.size {
-    if @is_in_drawing(row) { result is some(span) and span.first <= row <= span.last }
+    if @must_keep(row) { result is some(span) and span.first <= row <= span.last }
   }
 
   claim if result is some(span) {
-    span.first <= span.last < @rows.size
-      and @is_in_drawing(span.first)
-      and @is_in_drawing(span.last)
+    span.first <= span.last < @rows.size and @must_keep(span.first) and @must_keep(span.last)
   }
 
-  kept = List.filled_by(@rows.size, row => @is_in_drawing(row))
+  kept = List.filled_by(@rows.size, row => @must_keep(row))
   Span { first: try kept.find(true), last: try kept.find_last_where(is_kept => is_kept) }
 }
 
-fn Page.is_in_drawing(self, row: Size) -> Bool {
-  is_drawn(@rows[row]) or [row - 1, row + 1].any(side => {
-    @rows.get(side) is some(next_line) and has_loop_edge(@rows[row], next_line)
-  })
+// The drawing has to take in this line, though it also takes in any others between two such lines.
+// A loop's top or bottom is kept even among words, so that a label beside it is refused, and the
+// loop doesn't vanish.
+fn Page.must_keep(self, row: Size) -> Bool {
+  marks = @rows[row]
+  is_line_of_strands(marks)
+    or has_loop_edge(marks, @line(row - 1))
+    or has_loop_edge(marks, @line(row + 1))
 }
 
-// Returns whether the line is neither blank nor words.
-fn is_drawn(marks: [Mark]) -> Bool {
+// Returns whether the line is neither blank nor words, going by its own characters alone.
+fn is_line_of_strands(marks: [Mark]) -> Bool {
   claim result
     == ((every mark in marks { mark != :letter })
       and any mark in marks { mark is :dash | :bar | :plus })

@@ -93,7 +93,7 @@ fn Page.is_touched_by_bar(self, row: Size, column: Size, line_above: [Mark]) -> 
 
   line_below = @line(row + 1)
   strays = stray_count(line_below)
-  may_be_drawing = strays == 0 or (strays == 1 and is_drawn(@line(row + 2)))
+  may_be_drawing = strays == 0 or (strays == 1 and is_line_of_strands(@line(row + 2)))
   may_be_drawing and has_inner_bar(line_below, left, right)
 }
 
