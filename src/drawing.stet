@@ -102,12 +102,16 @@ pub fn read(text: Str) -> Drawing {
   var page = Page.read(text)
   page.clear_signatures()
   span = page.find_drawing() else fail BadDrawing.empty
+
+  // The captions are copied first, since keep_only empties their lines.
   captions = page.captions(span)
   page.keep_only(span)
   for row, marks in page.rows { refuse_strays(marks, row) }
   page.refuse_mixed_quoting(page.depths[span.first])
-
   picture = page.first_reading()
+
+  // They're judged last, since only a reading shows which marks are corners. A page that doesn't
+  // join up has been refused by now, at its own fault, which may have nothing to do with them.
   page.refuse_possible_edges(captions, picture.sheet)
   picture
 }
