@@ -2,7 +2,7 @@
 import unicode
 import ./grid { Axis, Heading, Point }
 
-part quoting, signatures, mail, captions, clues, drawing_rule, drawing_proofs
+part page, quoting, signatures, mail, captions, clues, drawing_rule, drawing_proofs
 
 pub type Tile =
   | blank
@@ -42,35 +42,6 @@ pub type Sheet {
   pub readonly rows: List<List<Tile>>,
   // The places past the end of a line that a gap jumps, which have no tile to say so.
   jumped: ProofOnly<SpecSet<Point>> = proof_only(SpecSet<Point>()),
-}
-
-// Whichever way a strand leaves a place, on top or underneath, the next place takes it in.
-pub spec fn Sheet.is_closed(self) -> Bool {
-  (every at: Point { @tile(at).is_sound() })
-    and every at: Point, heading: Heading { @goes_on(at, heading) }
-}
-
-pub spec fn Tile.is_sound(self) -> Bool {
-  if self is :corner(across, along) { across.axis == :horizontal and along.axis == :vertical }
-}
-
-pub spec fn Sheet.goes_on(self, at: Point, heading: Heading) -> Bool {
-  if @has_exit(at, heading) { @has_exit(at.step(heading), heading.reversed()) }
-}
-
-pub spec fn Sheet.has_exit(self, at: Point, heading: Heading) -> Bool {
-  claim if result { 0 <= at.row < @rows.size and Size.of(at.column) is not none }
-
-  match @tile(at) {
-    :blank => heading.axis == :vertical and @is_past_line(at) and @jumped.has(at)
-    :gap(axis) | :stroke(axis) => axis == heading.axis
-    :crossing(_) => true
-    :corner(across, along) => heading == across or heading == along
-  }
-}
-
-pub spec fn Sheet.is_past_line(self, at: Point) -> Bool {
-  0 <= at.row < @rows.size and Size.of(at.column) is some(column) and column >= @rows[at.row].size
 }
 
 pub fn read(text: Str) -> Drawing {
@@ -114,10 +85,6 @@ pub fn read(text: Str) -> Drawing {
   // join up has been refused by now, at its own fault, which may have nothing to do with them.
   page.refuse_possible_edges(captions, picture.sheet)
   picture
-}
-
-spec fn Drawing.shows_stroke(self, at: Point) -> Bool {
-  @sheet.tile(at) is :stroke(_) | :crossing(_)
 }
 
 fn Page.first_reading(self) -> Drawing {
@@ -172,17 +139,6 @@ fn Page.joined_up(self, bends: Bends) -> Drawing {
   }
 
   Drawing { sheet }
-}
-
-// No mark is dropped, and none is made up but a corner. A stroke that was typed is never
-// underneath.
-spec fn can_show(mark: Mark, tile: Tile) -> Bool {
-  match tile {
-    :blank | :gap(_) => mark == :space
-    :stroke(axis) | :crossing(axis) => mark
-      == if axis == :horizontal { Mark.dash } else { Mark.bar }
-    :corner(_, _) => true
-  }
 }
 
 // The page is blank beyond the text.
@@ -312,64 +268,6 @@ fn Sheet.loose_ends(self) -> List<Point> {
 // A vertical gap may pass lines that are too short to reach its column.
 fn Sheet.can_reach(self, at: Point, axis: Axis) -> Bool {
   0 <= at.row < @rows.size and (axis == :vertical or 0 <= at.column < @rows[at.row].size)
-}
-
-// The last three are stray characters, which a drawing can't have. A digit counts as a letter.
-type Mark = space | dash | bar | plus | letter | tab | symbol
-
-fn Mark.is_stray(self) -> Bool { self is :letter | :tab | :symbol }
-
-fn stray_count(marks: [Mark]) -> Size { marks.count(mark => mark.is_stray()) }
-
-fn refuse_strays(marks: [Mark], row: Size) {
-  column = marks.find_where(mark => mark.is_stray()) else return
-  fault: Fault = if marks[column] == :tab { :tab } else { :unknown_mark }
-  fail BadDrawing.fault(fault, Point { row, column })
-}
-
-// The characters as they were typed. A row's depth is the number of > that it begins with.
-type Page { rows: List<List<Mark>>, depths: List<Size> }
-  claim @depths.size == @rows.size
-
-const byte_order_mark = "\u{feff}"
-
-fn Page.read(text: Str) -> Page {
-  var rows = List<List<Mark>>(), depths = List<Size>()
-  for line in text.trim_prefix(byte_order_mark).lines() {
-    var marks = List<Mark>(), is_in_margin = true, depth: Size = 0
-    for character in line.chars {
-      // Mail programs put > before a quoted line, and swap spaces for ones that don't break.
-      mark: Mark = match character {
-        ' ' | '\u{a0}' => :space
-        '>' if is_in_margin => {
-          depth += 1
-          :space
-        }
-        '-' => :dash
-        '|' => :bar
-        '+' => :plus
-        '\t' => :tab
-        _ if unicode.is_letter(character) or unicode.is_digit(character) => :letter
-        else => :symbol
-      }
-
-      marks.push(mark)
-      if mark != :space { is_in_margin = false }
-    }
-
-    rows.push(marks)
-    depths.push(depth)
-  }
-
-  Page { rows, depths }
-}
-
-// The page is blank beyond the text.
-fn Page.line(self, row: Int) -> [Mark] { @rows.get(row) else [] }
-
-fn Page.mark(self, at: Point) -> Mark {
-  marks = @rows.get(at.row) else return :space
-  marks.get(at.column) else :space
 }
 
 // Returns a tile for each mark, with no gaps or crossings yet.
