@@ -4,11 +4,25 @@ part of drawing
 // The last three are stray characters, which a drawing can't have. A digit counts as a letter.
 type Mark = space | dash | bar | plus | letter | tab | symbol
 
+// Mail programs swap some spaces for ones that don't break.
+fn Mark.of(character: Char) -> Mark {
+  match character {
+    ' ' | '\u{a0}' => :space
+    '-' => :dash
+    '|' => :bar
+    '+' => :plus
+    '\t' => :tab
+    _ if unicode.is_letter(character) or unicode.is_digit(character) => :letter
+    else => :symbol
+  }
+}
+
 fn Mark.is_stray(self) -> Bool { self is :letter | :tab | :symbol }
 
 fn stray_count(marks: [Mark]) -> Size { marks.count(mark => mark.is_stray()) }
 
-// The characters as they were typed. A row's depth is the number of > that it begins with.
+// The characters as they were typed, but with blanks for the > that a line begins with, so that
+// each mark keeps its column. A row's depth is the number of those >.
 type Page { rows: List<List<Mark>>, depths: List<Size> }
   claim @depths.size == @rows.size
 
@@ -17,29 +31,13 @@ const byte_order_mark = "\u{feff}"
 fn Page.read(text: Str) -> Page {
   var rows = List<List<Mark>>(), depths = List<Size>()
   for line in text.trim_prefix(byte_order_mark).lines() {
-    var marks = List<Mark>(), is_in_margin = true, depth: Size = 0
-    for character in line.chars {
-      // Mail programs put > before a quoted line, and swap spaces for ones that don't break.
-      mark: Mark = match character {
-        ' ' | '\u{a0}' => :space
-        '>' if is_in_margin => {
-          depth += 1
-          :space
-        }
-        '-' => :dash
-        '|' => :bar
-        '+' => :plus
-        '\t' => :tab
-        _ if unicode.is_letter(character) or unicode.is_digit(character) => :letter
-        else => :symbol
-      }
-
-      marks.push(mark)
-      if mark != :space { is_in_margin = false }
-    }
-
+    (margin, rest) = split_margin(line)
+    var marks = List<Mark>()
+    marks.reserve(line.size)
+    marks.grow_by(margin.width, :space)
+    for character in rest.chars { marks.push(Mark.of(character)) }
     rows.push(marks)
-    depths.push(depth)
+    depths.push(margin.depth)
   }
 
   Page { rows, depths }
