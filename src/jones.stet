@@ -1,12 +1,18 @@
 // The Jones polynomial of a code that's within the limit, and what can be read from it.
 import ./code { Code, has_no_twist, untwists_to }
 import ./linking
+import ./planning
 import ./polynomial { Polynomial }
 import ./smoothing { Diagram }
 
-// The planner's sets and the sum's coefficients have 128 bits, so both depend on these limits.
 const max_loops = 20
 const max_crossings = 100
+
+// The planner has room for any code that's within the limit.
+claim max_crossings < planning.set_bits
+
+// An i128 has room for 2^(crossings + loops), which bounds the coefficients in smoothing.stet.
+claim max_crossings + max_loops < 127
 
 // Twists aren't counted among the crossings.
 pub data TooLarge { loops: Size, crossings: Int }

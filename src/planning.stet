@@ -10,6 +10,9 @@ const beam_width = 1000
 // A set of crossings, with a bit for each.
 type Crossings = i128
 
+// The bits in such a set. One is its sign, so a diagram must have fewer crossings than this.
+pub const set_bits = 128
+
 // The start of an order.
 type Plan {
   done: Crossings = 0,
@@ -21,7 +24,7 @@ type Plan {
 
 // Takes the crossings at the far ends of each crossing's four strands, and returns each one's turn.
 pub fn turns(neighbors: [[Size; 4]]) -> List<Size> {
-  require neighbors.size < 128
+  require neighbors.size < set_bits
 
   var beams: List<List<Plan>> = [[Plan {}]]
   for turn in 0..neighbors.size { beams.push(best_extensions(beams[turn], neighbors)) }

@@ -12,8 +12,9 @@ import ./polynomial { Polynomial, Power, negated_sum }
 
 part smoothing_rule, smoothing_proofs, wiring_proofs
 
-// The planner has room for no more than these.
-type Crossing = Int where 0 <= it < 128
+// The planner has room for no more than these. The claims and spec functions write out their own
+// 128, so that a slip in the planner's number can't change them too.
+type Crossing = Int where 0 <= it < planning.set_bits
 
 // Crossing c has the ends 4c to 4c + 3.
 type End = u16
@@ -39,7 +40,7 @@ pub fn Diagram.of(traced: Code) -> Diagram {
   claim result.is_diagram_of(traced)
 
   crossings = visited_crossings(traced)
-  if crossings.size >= 128 { panic("the code is too large for a diagram") }
+  if crossings.size >= planning.set_bits { panic("the code is too large for a diagram") }
   wiring = wiring_of(traced, crossings)
   proof every_end_is_wired(traced, crossings, wiring)
   Diagram {
