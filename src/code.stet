@@ -161,6 +161,9 @@ fn Code.untwisted_loop(self, index: Size) -> List<Visit> {
   copy kept[start..end]
 }
 
+// Counts the crossings that haven't been removed. Each of them is visited twice.
+pub fn Code.crossings_left(self) -> Int { @loops.sum(visits => visits.size) / 2 }
+
 // Returns the crossings that have been removed, in order.
 pub fn Code.removed_crossings(self) -> List<Size> {
   claim every crossing: Size {

@@ -59,6 +59,7 @@ test "only twists go, and the counts stay as they were" (size: GridSize, seed: u
   var after = copy before
   after.remove_twists()
   expect after.loops == before.loops.map(visits => slowly_untwisted(visits))
+  expect after.crossings_left() == before.signs.size - after.removed_crossings().size
   expect coloring.count(after) == coloring.count(before)
   expect linking.numbers(after) == linking.numbers(before)
 }

@@ -43,7 +43,7 @@ pub fn Untwisted.of(take traced: Code) -> Untwisted {
   }
 
   traced.remove_twists()
-  (loops, crossings) = (traced.loops.size, traced.loops.sum(visits => visits.size) / 2)
+  (loops, crossings) = (traced.loops.size, traced.crossings_left())
   if loops > max_loops or crossings > max_crossings { fail TooLarge { loops, crossings } }
   Untwisted { code: traced }
 }

@@ -18,7 +18,7 @@ pub fn describe(tracing: Tracing) -> Text {
     report.add("  crossing {index + 1}: {tracing.code.signs[index].name}, at {at}\n")
   }
 
-  report.add(code_section("Code", tracing.code))
+  report.add(code_section(tracing.code))
   report.add(linking_section(tracing.code))
   report + coloring_line(tracing.code)
 }
@@ -32,8 +32,8 @@ pub fn simplify(take traced: Code) -> Text {
   var report = "Twists removed: {removed.size}\n"
   for crossing in removed { report.add("  crossing {crossing + 1}\n") }
 
-  report.add("Crossings left: {traced.signs.size - removed.size}\n")
-  report + code_section("Code", traced) + coloring_line(traced)
+  report.add("Crossings left: {traced.crossings_left()}\n")
+  report + code_section(traced) + coloring_line(traced)
 }
 
 fn coloring_line(traced: Code) -> Text {
@@ -52,8 +52,8 @@ pub spec fn true_count_line(traced: Code) -> [u8] {
     + ['\n']
 }
 
-fn code_section(title: Str, traced: Code) -> Text {
-  var section = "{title}:\n"
+fn code_section(traced: Code) -> Text {
+  var section = "Code:\n"
   for index, visits in traced.loops {
     listed = if visits.is_empty() { "no crossings" } else { traced.loop_text(index) }
     section.add("  loop {index + 1}: {listed}\n")
