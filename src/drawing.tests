@@ -1,4 +1,4 @@
-import ./grid { Point }
+import ./samples { expect_refused }
 
 // Draws the tiles, with H or V for the strand on top at a crossing, and a dot in a gap.
 fn tiles_of(lines: [Str]) -> List<Text> {
@@ -13,16 +13,6 @@ fn symbol(tile: Tile) -> Text {
     :crossing(over) => if over == :horizontal { "H" } else { "V" }
     :corner(_, _) => "+"
   }
-}
-
-// The line and the column count from 1, as they do in messages.
-fn expect_fault(lines: [Str], fault: Fault, line: Int, column: Int) {
-  _ = read(lines.join("\n")) catch e {
-    expect e == BadDrawing.fault(fault, Point { row: line - 1, column: column - 1 })
-    return
-  }
-
-  panic("the drawing was accepted")
 }
 
 test "the strand that isn't broken is on top" {
@@ -74,7 +64,7 @@ test "a strand may go under another straight after a corner" {
 }
 
 test "a corner with a strand on each side doesn't say which it goes under" {
-  expect_fault(["|+|", "|||"], :bad_corner, 1, 2)
+  expect_refused(["|+|", "|||"], :bad_corner, 1, 2)
 }
 
 test "a corner needs no +" {
@@ -109,26 +99,26 @@ test "a crossing in a tight weave isn't taken for a corner" {
 test "a drawing survives being mailed and quoted" {
   expect tiles_of(["\u{feff}> > +-+\r", "> > |\u{a0}|\r", "> > +-+\r", ">"])
     == ["    +-+", "    | |", "    +-+", ""]
-  expect_fault(["+->-+", "|   |", "+---+"], :unknown_mark, 1, 3)
+  expect_refused(["+->-+", "|   |", "+---+"], :unknown_mark, 1, 3)
 }
 
 test "a strand that stops is refused" {
-  expect_fault(["-"], :loose_end, 1, 1)
-  expect_fault(["+--", "|", "+--"], :loose_end, 1, 3)
-  expect_fault(["+---+", "|   |", "| --|", "+---+"], :loose_end, 3, 3)
+  expect_refused(["-"], :loose_end, 1, 1)
+  expect_refused(["+--", "|", "+--"], :loose_end, 1, 3)
+  expect_refused(["+---+", "|   |", "| --|", "+---+"], :loose_end, 3, 3)
 }
 
 test "a gap can't pass under a corner" {
-  expect_fault(["+- +-+ -+", "|  | |  |", "|  +-+  |", "+-------+"], :loose_end, 1, 2)
+  expect_refused(["+- +-+ -+", "|  | |  |", "|  +-+  |", "+-------+"], :loose_end, 1, 2)
 }
 
 test "a gap needs a strand over it" {
-  expect_fault(["+- -+", "|   |", "+---+"], :empty_gap, 1, 3)
-  expect_fault(["+-+", "| |", "", "| |", "+-+"], :empty_gap, 3, 1)
+  expect_refused(["+- -+", "|   |", "+---+"], :empty_gap, 1, 3)
+  expect_refused(["+-+", "| |", "", "| |", "+-+"], :empty_gap, 3, 1)
 }
 
 test "two gaps can't cross" {
-  expect_fault(
+  expect_refused(
     [
       "    +---+",
       "    |   |",
@@ -146,28 +136,28 @@ test "two gaps can't cross" {
 }
 
 test "a + is neither a crossing, a fork nor an end" {
-  expect_fault([" |", "-+-", " |"], :bad_corner, 2, 2)
-  expect_fault(["-+-", " |"], :bad_corner, 1, 2)
-  expect_fault(["-+"], :bad_corner, 1, 2)
+  expect_refused([" |", "-+-", " |"], :bad_corner, 2, 2)
+  expect_refused(["-+-", " |"], :bad_corner, 1, 2)
+  expect_refused(["-+"], :bad_corner, 1, 2)
 }
 
 test "other characters are refused" {
-  expect_fault(["+-+", "|é|", "+-+"], :unknown_mark, 2, 2)
-  expect_fault(["+-+", "|\t|", "+-+"], :tab, 2, 2)
+  expect_refused(["+-+", "|é|", "+-+"], :unknown_mark, 2, 2)
+  expect_refused(["+-+", "|\t|", "+-+"], :tab, 2, 2)
 }
 
 test "a stray character is reported before a bad corner, and that before a loose end" {
-  expect_fault(["-", "", "+", "", "*-"], :unknown_mark, 5, 1)
-  expect_fault(["-", "", "+"], :bad_corner, 3, 1)
-  expect_fault(["  -", "", "-"], :loose_end, 1, 3)
+  expect_refused(["-", "", "+", "", "*-"], :unknown_mark, 5, 1)
+  expect_refused(["-", "", "+"], :bad_corner, 3, 1)
+  expect_refused(["  -", "", "-"], :loose_end, 1, 3)
 }
 
 test "a stray dash beside a corner is the fault, though the two could be the ends of a gap" {
-  expect_fault(["- --+", "  | |", "  +-+"], :loose_end, 1, 1)
+  expect_refused(["- --+", "  | |", "  +-+"], :loose_end, 1, 1)
 }
 
 test "a column counts characters, and not bytes" {
-  expect_fault(["\u{feff}\u{a0}\u{a0}*-"], :unknown_mark, 1, 3)
+  expect_refused(["\u{feff}\u{a0}\u{a0}*-"], :unknown_mark, 1, 3)
 }
 
 test "a blank page is refused" { expect read(each("", "\n", "  \n ")) fails BadDrawing.empty }

@@ -1,21 +1,11 @@
 import random
-import ./drawing { BadDrawing, Fault }
+import ./drawing { BadDrawing }
 import ./grid { Point }
 import ./model { Grid, GridSize }
-import ./samples { code_of, written }
+import ./samples { code_of, expect_refused, lines_of, quoted_lines, written }
 import ./trace
 
 fn loops_in(lines: [Str]) -> Int { code_of(lines.join("\n")).loops.size }
-
-// The line and the column count from 1, as they do in messages.
-fn expect_refused(lines: [Str], fault: Fault, line: Int, column: Int) {
-  _ = drawing.read(lines.join("\n")) catch e {
-    expect e == BadDrawing.fault(fault, Point { row: line - 1, column: column - 1 })
-    return
-  }
-
-  panic("the mail was accepted")
-}
 
 // Returns the code and where its loops start, or else the error.
 fn outcome(lines: [Str]) -> Text {
@@ -27,8 +17,6 @@ fn outcome(lines: [Str]) -> Text {
 fn random_margin(depth: Int, edit rng: random.Rng) -> Text {
   [">", "> ", " >", ">\u{a0}"][rng.below(4)].repeat(depth)
 }
-
-fn behind(margin: Str, text: Str) -> List<Text> { text.lines().map(line => "{margin}{line}") }
 
 test "one letter or digit, in any alphabet, makes a line of words" {
   words = each("x", "7", "é", "结", "ش", "٣", "> > ok", "\t+0100", "| figure-eight |", "\u{fffd}a")
@@ -108,13 +96,13 @@ test "words and a signature change nothing but the line numbers, unless they loo
   diagram = Grid.random(size, seed)
   for corner in ["+", "-", "|", " "] {
     for (spacing, quote) in [(2, ""), (3, ""), (3, "> ")] {
-      lines = diagram.drawn(spacing).replace("+", corner).lines().map(line => "{quote}{line}")
+      lines = quoted_lines(diagram.drawn(spacing).replace("+", corner).lines(), quote)
       above = random_words(edit rng)
-      var below = random_words(edit rng).map(line => "{quote}{line}")
+      var below = quoted_lines(random_words(edit rng), quote)
       body_end = above.size + lines.size + below.size
       if rng.below(2) == 0 {
-        below += behind(quote, "-- \nTopology group") + lines
-        below += random_words(edit rng).map(line => "{quote}{line}")
+        below += quoted_lines(["-- ", "Topology group"], quote) + lines
+        below += quoted_lines(random_words(edit rng), quote)
       }
 
       mail = above + lines + below
@@ -150,7 +138,8 @@ test "a signature is skipped, whatever it has in it" {
     "Al\n --\n|  |\n --",
   )
 
-  expect loops_in(behind("", "+-+\n| |\n+-+") + behind(margin, "{start}\n{signature}")) == 1
+  signed = quoted_lines("{start}\n{signature}".lines(), margin)
+  expect loops_in(lines_of("+-+\n| |\n+-+") + signed) == 1
 }
 
 test "a quoted signature ends at a line with fewer >, unless that has only blanks" {
@@ -181,14 +170,14 @@ test "a thread of replies is read as if its signatures were empty lines" (
         body += Grid.random(size, seed +% u64(depth)).drawn() + "\n\n"
       }
 
-      signed += behind(margin, body)
-      unsigned += behind(margin, body)
+      signed += quoted_lines(body.lines(), margin)
+      unsigned += quoted_lines(body.lines(), margin)
       if rng.below(3) == 0 { continue }
 
-      var signature: List<Text> = ["{margin}-- ", "{margin}Topology group"]
+      var signature = quoted_lines(["-- ", "Topology group"], margin)
       for _ in 0..rng.below(4) {
         inner = margin + random_margin(rng.below(2), edit rng)
-        signature += behind(inner, pieces[rng.below(pieces.size)])
+        signature += quoted_lines(pieces[rng.below(pieces.size)].lines(), inner)
         if rng.below(4) == 0 { signature.push(" ") }
       }
 
@@ -232,8 +221,9 @@ test "the top or the bottom of a narrow loop doesn't begin a signature" {
     ("", "--\n| |\n--"),
     ("> > ", " --\n|  |\n --"),
   )
-  expect loops_in(behind(margin, narrow)) == 1
-  expect loops_in(behind(margin, "Two:\n\n+-+\n| |\n+-+\n\n{narrow}") + ["-- ", "Al", "====="]) == 2
+  expect loops_in(quoted_lines(narrow.lines(), margin)) == 1
+  both = quoted_lines("Two:\n\n+-+\n| |\n+-+\n\n{narrow}".lines(), margin)
+  expect loops_in(both + ["-- ", "Al", "====="]) == 2
 }
 
 test "a narrow loop is kept even if the drawing would join up without its last line" {
@@ -275,7 +265,8 @@ test "words next to mixed corners are refused, unless an empty line or a -- come
     for other in "+-| ".chars {
       page = "{style}-{style}\n| |\n{style}-{other}"
       expect loops_in(["Hi", "", page, "", "Bye"]) == 1
-      expect loops_in(behind("> ", "--\nAl") + behind("    ", page) + ["--", "Bo"]) == 1
+      indented = quoted_lines(page.lines(), "    ").join("\n")
+      expect loops_in(["> --", "> Al", indented, "--", "Bo"]) == 1
       if style == other {
         expect loops_in(["Hi", page, "Bye"]) == 1
       } else {
@@ -330,7 +321,7 @@ test "a drawing is read just if each of its lines with a mark is quoted as deepl
   var rng = random.new(seed)
   page = "{Grid.random(size, seed).drawn().trim_end()}\n\n{Grid.random(size, ~seed).drawn()}"
   (margin, other_margin) = (">".repeat(depth).pad_end(4), ">".repeat(other_depth).pad_start(4))
-  lines = behind(margin, page)
+  lines = quoted_lines(page.lines(), margin)
   for first in 1..lines.size {
     for end in [first + 1, first + 1 + rng.below(lines.size - first), lines.size] {
       var mail = copy lines
@@ -355,7 +346,7 @@ test "only a stray character is reported ahead of a difference in quoting" {
 // Puts a note after each of the lines that are wanted. This also returns where the first note is.
 fn with_notes(page: Str, edit rng: random.Rng, is_wanted: fn(Int) -> Bool) -> (List<Text>, Point?) {
   notes = ["A", "loop", "left-handed", "(lk = +1)", "K | L"]
-  var lines = behind("", page), first: Point? = none
+  var lines = lines_of(page), first: Point? = none
   for row in 0..lines.size {
     if not is_wanted(row) { continue }
 
@@ -413,7 +404,7 @@ test "a label or a letter in any line of a cramped drawing is refused" (seed: u6
   for attempt in 0..40 {
     drawn = cramped(Grid.random(3 + rng.below(3), seed +% u64(attempt)), edit rng)
     for corner in ["+", "-", "|", " "] {
-      lines = behind("", drawn.replace("+", corner))
+      lines = lines_of(drawn.replace("+", corner))
       _ = drawing.read(lines.join("\n")) catch _ { continue }
       for row, line in lines {
         for slip in slips_in(line) {

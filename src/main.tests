@@ -420,8 +420,8 @@ const signature = "-- \nTopology group\n+---------+\n| Room 12 |\n+---------+\n=
 test "show reads a quoted drawing above a quoted signature" with scenarios {
   with_samples(() => {
     original = "Two loops, as promised.\n\n{Sample.hopf.drawn()}\n{signature}"
-    quote = original.lines().map(line => if line.is_empty() { ">\n" } else { "> {line}\n" })
-    write_file("reply.txt", "On Friday you wrote:\n{quote.join("")}")
+    trimmed = quoted(original).replace("> \n", ">\n")
+    write_file("reply.txt", "On Friday you wrote:\n{trimmed}")
     expect run_command("show reply.txt") == printed([
       "Loops: 2",
       "  loop 1: starts at line 4, column 3",

@@ -1,6 +1,7 @@
 // The drawings that come with the program, and shorthands for tests.
 import ./code { Code }
-import ./drawing
+import ./drawing { BadDrawing, Fault }
+import ./grid { Point }
 import ./polynomial { Polynomial }
 import ./skein { Terms }
 import ./trace
@@ -41,13 +42,28 @@ pub fn Sample.code(self) -> Code { code_of(@drawn()) }
 
 pub fn code_of(text: Str) -> Code { trace.follow_loops(drawing.read(text)).code }
 
+// The line and the column count from 1, as they do in messages.
+pub fn expect_refused(lines: [Str], fault: Fault, line: Int, column: Int) {
+  _ = drawing.read(lines.join("\n")) catch e {
+    expect e == BadDrawing.fault(fault, Point { row: line - 1, column: column - 1 })
+    return
+  }
+
+  panic("the drawing was accepted")
+}
+
 // Plain loops, side by side.
 pub fn loops_apart(count: Size) -> Text {
   ["+-+ ", "| | ", "+-+ "].map(line => "{line.repeat(count).trim_end()}\n").join("")
 }
 
-// Puts a > before each line, as a reply does.
-pub fn quoted(text: Str) -> Text { text.lines().map(line => "> {line}\n").join("") }
+// Returns lines that can be changed, and joined to other lists of lines.
+pub fn lines_of(text: Str) -> List<Text> { text.lines().map(line => Text(line)) }
+
+// Puts a margin before each line, as a reply does.
+pub fn quoted_lines(lines: [Str], margin: Str) -> List<Text> { lines.map(line => "{margin}{line}") }
+
+pub fn quoted(text: Str) -> Text { quoted_lines(text.lines(), "> ").join("\n") + "\n" }
 
 // Writes all of a code on one line, with a slash between loops.
 pub fn written(traced: Code) -> Text {

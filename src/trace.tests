@@ -1,7 +1,6 @@
 import random
-import ./drawing { BadDrawing }
 import ./model { Grid, GridSize }
-import ./samples { Sample, code_of, written }
+import ./samples { Sample, code_of, expect_refused, written }
 
 test "the codes of well-known knots" {
   expect written(Sample.unknot.code()) == ""
@@ -182,15 +181,10 @@ test "blanks in a gap don't change the code, unless a crossing looks just like t
 test "blanks in a gap aren't blamed for a fault that's somewhere else" (size: GridSize, seed: u64) {
   diagram = Grid.random(size, seed)
   for page in pages_with_blanks(diagram, seed) {
-    stray = Point { row: page.count("\n") + 2, column: 0 }
+    last_line = page.count("\n") + 3
     for corners in Corners.all {
       if diagram.has_lookalike(page, corners.mark) { continue }
-      _ = drawing.read(page.replace("+", corners.mark) + "\n\n-") catch e {
-        expect e == BadDrawing.fault(:loose_end, stray)
-        continue
-      }
-
-      panic("the drawing was accepted")
+      expect_refused([page.replace("+", corners.mark), "", "-"], :loose_end, last_line, 1)
     }
   }
 }
