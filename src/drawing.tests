@@ -1,3 +1,4 @@
+import ./model { Corners }
 import ./samples { expect_refused }
 
 // Draws the tiles, with H or V for the strand on top at a crossing, and a dot in a gap.
@@ -74,9 +75,9 @@ test "a corner needs no +" {
 }
 
 test "corners may be diagonal neighbors, unless one is a dash and the other a bar" {
-  (a, b) = (each("+", "-", "|", " "), each("+", "-", "|", " "))
-  page = "{a}-{a}\n| |\n{a}-{a}\n   {b}-{b}\n   | |\n   {b}-{b}"
-  if "{a}{b}" is "-|" | "|-" {
+  (upper, lower) = (each(Corners.all), each(Corners.all))
+  page = upper.applied_to("+-+\n| |\n+-+\n") + lower.applied_to("   +-+\n   | |\n   +-+")
+  if (upper, lower) is (:dash, :bar) | (:bar, :dash) {
     expect read(page) fails BadDrawing.fault(:loose_end, _)
   } else {
     expect read(page) succeeds

@@ -1,7 +1,7 @@
 import random
 import ./drawing { BadDrawing }
 import ./grid { Point }
-import ./model { Grid, GridSize }
+import ./model { Corners, Grid, GridSize, TinySize }
 import ./samples { code_of, expect_refused, lines_of, quoted_lines, written }
 import ./trace
 
@@ -94,9 +94,9 @@ test "words and a signature change nothing but the line numbers, unless they loo
 ) {
   var rng = random.new(seed)
   diagram = Grid.random(size, seed)
-  for corner in ["+", "-", "|", " "] {
+  for corners in Corners.all {
     for (spacing, quote) in [(2, ""), (3, ""), (3, "> ")] {
-      lines = quoted_lines(diagram.drawn(spacing).replace("+", corner).lines(), quote)
+      lines = quoted_lines(corners.applied_to(diagram.drawn(spacing)).lines(), quote)
       above = random_words(edit rng)
       var below = quoted_lines(random_words(edit rng), quote)
       body_end = above.size + lines.size + below.size
@@ -261,9 +261,9 @@ test "one letter in an edge is refused, even if the rest has just one style of c
 }
 
 test "words next to mixed corners are refused, unless an empty line or a -- comes between" {
-  for style in "+-| ".chars {
-    for other in "+-| ".chars {
-      page = "{style}-{style}\n| |\n{style}-{other}"
+  for style in Corners.all {
+    for other in Corners.all {
+      page = style.applied_to("+-+\n| |\n+-") + other.mark
       expect loops_in(["Hi", "", page, "", "Bye"]) == 1
       indented = quoted_lines(page.lines(), "    ").join("\n")
       expect loops_in(["> --", "> Al", indented, "--", "Bo"]) == 1
@@ -283,20 +283,18 @@ test "words that only touch a drawing's bars are skipped, unless its corners are
   expect loops_in([words, "|--| |--|", "|--| |--|"]) == 2
 }
 
-type SmallSize = Int where 2 <= it <= 5
-
 // The blanks let a crossing look like a corner, and the loop above is correct without the rest.
 test "a letter that's typed into a drawing never gives some other knot" (
-  size: SmallSize,
+  size: TinySize,
   seed: u64,
 ) {
   set_time_limit(120s)
   var rng = random.new(seed)
   diagram = Grid.random(size, seed)
   for drawn in [diagram.drawn(3), diagram.drawn_with_blanks((_, _) => rng.below(2) == 0)] {
-    for corner in ["+", "-", "|", " "] {
+    for corners in Corners.all {
       for above in ["", "+-+\n| |\n+-+\n\n"] {
-        page = above + drawn.replace("+", corner)
+        page = above + corners.applied_to(drawn)
         expected = written(code_of(page)) catch _ { continue }
         for at in above.size..page.size {
           for rest in [page[at..], page[at + 1..]] {
@@ -313,7 +311,7 @@ type Depth = Int where 0 <= it <= 3
 
 // Every margin is as wide, so the strands join up however they're quoted.
 test "a drawing is read just if each of its lines with a mark is quoted as deeply" (
-  size: SmallSize,
+  size: TinySize,
   seed: u64,
   depth: Depth,
   other_depth: Depth,
@@ -358,11 +356,11 @@ fn with_notes(page: Str, edit rng: random.Rng, is_wanted: fn(Int) -> Bool) -> (L
 }
 
 // Two drawings are stacked, so that the page is still correct if all of one is skipped.
-test "notes beside any of a drawing's lines are refused at the first" (size: SmallSize, seed: u64) {
+test "notes beside any of a drawing's lines are refused at the first" (size: TinySize, seed: u64) {
   var rng = random.new(seed)
   narrow = ["--\n||\n--", " --\n|  |\n --", "--\n| |\n--", "|-|\n|-|"]
-  for corner in ["+", "-", "|", " "] {
-    drawn = Grid.random(size, seed).drawn(2 + rng.below(2)).replace("+", corner).trim_end()
+  for corners in Corners.all {
+    drawn = corners.applied_to(Grid.random(size, seed).drawn(2 + rng.below(2))).trim_end()
     other = narrow[rng.below(narrow.size)]
     for page in ["{drawn}\n\n{other}", "{other}\n\n{drawn}"] {
       for cut in 0..page.lines().size {
@@ -403,8 +401,8 @@ test "a label or a letter in any line of a cramped drawing is refused" (seed: u6
   var rng = random.new(seed)
   for attempt in 0..40 {
     drawn = cramped(Grid.random(3 + rng.below(3), seed +% u64(attempt)), edit rng)
-    for corner in ["+", "-", "|", " "] {
-      lines = lines_of(drawn.replace("+", corner))
+    for corners in Corners.all {
+      lines = lines_of(corners.applied_to(drawn))
       _ = drawing.read(lines.join("\n")) catch _ { continue }
       for row, line in lines {
         for slip in slips_in(line) {

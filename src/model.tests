@@ -4,6 +4,21 @@ import random
 
 pub type GridSize = Int where 2 <= it <= 9
 
+// These are for tests that read a drawing again for each change to it, and so need smaller ones.
+pub type SmallSize = Int where 2 <= it <= 6
+pub type TinySize = Int where 2 <= it <= 5
+
+// The styles that a corner can be typed in.
+pub table Corners | mark: Str {
+  plus            | "+"
+  dash            | "-"
+  bar             | "|"
+  blank           | " "
+}
+
+// Returns the page with each + in this style.
+pub fn Corners.applied_to(self, page: Str) -> Text { page.replace("+", @mark) }
+
 // A grid diagram, in which every knot and link can be drawn. Each row and each column has two
 // corners, which a straight strand joins.
 pub data Grid {

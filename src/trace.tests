@@ -1,5 +1,5 @@
 import random
-import ./model { Grid, GridSize }
+import ./model { Corners, Grid, GridSize, SmallSize }
 import ./samples { Sample, code_of, expect_refused, written }
 
 test "the codes of well-known knots" {
@@ -48,19 +48,10 @@ fn covers_every_crossing(picture: Drawing) -> Bool {
   follow_loops(picture).code.loops.sum(visits => visits.size) == 2 * crossings
 }
 
-type SmallSize = Int where 2 <= it <= 6
-
 table Layout | spacing: Int | padding: Int {
   tight      | 2            | 0
   loose      | 3            | 0
   padded     | 4            | 1
-}
-
-table Corners | mark: Str {
-  plus        | "+"
-  dash        | "-"
-  bar         | "|"
-  blank       | " "
 }
 
 // Swapping the stroke on top of a crossing makes a correct drawing with that crossing switched,
@@ -73,7 +64,7 @@ test "a character that's changed, added or dropped never gives some other knot" 
 ) {
   set_time_limit(120s)
   diagram = Grid.random(size, seed)
-  page = diagram.drawn(layout.spacing, layout.padding).replace("+", corners.mark)
+  page = corners.applied_to(diagram.drawn(layout.spacing, layout.padding))
   for at in 0..page.size {
     place = place_of(page, at)
     for typo in ["", " ", "-", "|", "+", "\n"] {
@@ -139,9 +130,9 @@ test "every page of three by three characters is refused, or has one loop" {
 
 test "corners can be drawn in any style" (size: GridSize, seed: u64) {
   diagram = Grid.random(size, seed)
-  for corner in ["-", "|", " "] {
+  for corners in Corners.all {
     for (spacing, padding) in [(2, 0), (4, 1)] {
-      lines = diagram.drawn(spacing, padding).replace("+", corner).lines()
+      lines = corners.applied_to(diagram.drawn(spacing, padding)).lines()
       expect written(code_of(lines.map(line => line.trim_end()).join("\n"))) == diagram.written()
     }
   }
@@ -172,7 +163,7 @@ test "blanks in a gap don't change the code, unless a crossing looks just like t
     for page in pages_with_blanks(diagram, seed) {
       for corners in Corners.all {
         if diagram.has_lookalike(page, corners.mark) { continue }
-        expect written(code_of(page.replace("+", corners.mark))) == expected
+        expect written(code_of(corners.applied_to(page))) == expected
       }
     }
   }
@@ -184,7 +175,7 @@ test "blanks in a gap aren't blamed for a fault that's somewhere else" (size: Gr
     last_line = page.count("\n") + 3
     for corners in Corners.all {
       if diagram.has_lookalike(page, corners.mark) { continue }
-      expect_refused([page.replace("+", corners.mark), "", "-"], :loose_end, last_line, 1)
+      expect_refused([corners.applied_to(page), "", "-"], :loose_end, last_line, 1)
     }
   }
 }
