@@ -125,21 +125,7 @@ test "simplify reads a drawing with a byte-order mark and no-break spaces" with 
 test "jones prints a knot's polynomial, its determinant and the crossings that it needs"
     with scenarios {
   with_samples(() => {
-    write_file(
-      "curled",
-      """
-        +-------+   +---+
-        |       |   |   |
-        |   +---|-------+
-        |   |   |   |
-        |   |   +---|---+
-        |   |       |   |
-        +---|-------+   |
-            |           |
-            +-----------+
-        """,
-    )
-    expect run_command("jones " + each("trefoil", "twisted_trefoil", "curled")) == printed([
+    expect run_command("jones " + each("trefoil", "twisted_trefoil")) == printed([
       "Jones polynomial: t + t^3 - t^4",
       "Determinant: 3",
       "Crossings needed: at least 3",
@@ -441,24 +427,9 @@ test "show reads a quoted drawing above a quoted signature" with scenarios {
 
 test "simplify skips a signature in a mail with CR LF line ends" with scenarios {
   with_samples(() => {
-    mail = """
-      Hello,
-
-      +-------+   +---+
-      |       |   |   |
-      |   +---|-------+
-      |   |   |   |
-      |   |   +---|---+
-      |   |       |   |
-      +---|-------+   |
-          |           |
-          +-----------+
-
-      --
-      Sent from the train
-      --------------------
-      """
-    write_file("mail.txt", "{mail}\n".replace("\n", "\r\n"))
+    signed = "--\nSent from the train\n--------------------\n"
+    mail = "Hello,\n\n{Sample.twisted_trefoil.drawn()}\n{signed}"
+    write_file("mail.txt", mail.replace("\n", "\r\n"))
     expect run_command("simplify mail.txt") == printed([
       "Twists removed: 1",
       "  crossing 4",
