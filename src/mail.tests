@@ -2,21 +2,8 @@ import random
 import ./drawing { BadDrawing }
 import ./grid { Point }
 import ./model { Corners, Grid, GridSize, TinySize }
-import ./samples { code_of, expect_refused, lines_of, quoted_lines, written }
+import ./samples { code_of, expect_refused, lines_of, loops_in, quoted_lines, written }
 import ./trace
-
-fn loops_in(lines: [Str]) -> Int { code_of(lines.join("\n")).loops.size }
-
-// Returns the code and where its loops start, or else the error.
-fn outcome(lines: [Str]) -> Text {
-  tracing = trace.follow_loops(drawing.read(lines.join("\n"))) catch e { return "{e}" }
-  "{written(tracing.code)} from {tracing.starts}"
-}
-
-// Mail programs differ in the blanks that they put around each >.
-fn random_margin(depth: Int, edit rng: random.Rng) -> Text {
-  [">", "> ", " >", ">\u{a0}"][rng.below(4)].repeat(depth)
-}
 
 test "one letter or digit, in any alphabet, makes a line of words" {
   words = each("x", "7", "é", "结", "ش", "٣", "> > ok", "\t+0100", "| figure-eight |", "\u{fffd}a")
@@ -121,126 +108,6 @@ test "words and a signature change nothing but the line numbers, unless they loo
   }
 }
 
-test "a signature is skipped, whatever it has in it" {
-  (margin, start) =
-    each(("", "--"), ("", "-- "), ("", "   --"), ("> > ", "--\u{a0}"), (">", "--"), ("", "--\r"))
-  signature = each(
-    "",
-    "--------\n:-)",
-    "+-+\n| |\n+-+",
-    "+------+\n|      |\n| Room |\n+------+",
-    "|------|\n| Room |\n|------|",
-    "| Room 12 |",
-    "| J",
-    "|= Topology group =|",
-    "Al | Room 12\n|",
-    "|\\_/|",
-    "Al\n --\n|  |\n --",
-  )
-
-  signed = quoted_lines("{start}\n{signature}".lines(), margin)
-  expect loops_in(lines_of("+-+\n| |\n+-+") + signed) == 1
-}
-
-test "a quoted signature ends at a line with fewer >, unless that has only blanks" {
-  expect loops_in(["> > --", "> > Al", each("> Hi", "Hi", ">"), ">> +-+", ">> | |", ">> +-+"]) == 1
-  expect drawing.read(
-    "> > --\n{each("", " \u{a0}", ">>", ">>> Al")}\n>> +-+\n>> | |\n>> +-+"
-  ) fails BadDrawing.empty
-}
-
-test "a bar in a quoted signature doesn't make a strand of the next --" {
-  expect loops_in(["+-+", "| |", "+-+", "> --", "> Al", "> |", "--", "Bo", "-----"]) == 1
-}
-
-// Each message quotes the one before it, and may have words, a drawing and a signature.
-test "a thread of replies is read as if its signatures were empty lines" (
-  size: GridSize,
-  seed: u64,
-) {
-  var rng = random.new(seed)
-  pieces: List<Text> = ["\n", "Al", "--", "|  |", "| |", "=====", "+-+\n| |\n+-+"]
-  for _ in 0..20 {
-    var signed = List<Text>(), unsigned = List<Text>()
-    for depth in reverse 0..4 {
-      margin = random_margin(depth, edit rng)
-      var body = ""
-      if rng.below(2) == 0 { body += "Is it this one?\n" }
-      if rng.below(4) == 0 {
-        body += Grid.random(size, seed +% u64(depth)).drawn() + "\n\n"
-      }
-
-      signed += quoted_lines(body.lines(), margin)
-      unsigned += quoted_lines(body.lines(), margin)
-      if rng.below(3) == 0 { continue }
-
-      var signature = quoted_lines(["-- ", "Topology group"], margin)
-      for _ in 0..rng.below(4) {
-        inner = margin + random_margin(rng.below(2), edit rng)
-        signature += quoted_lines(pieces[rng.below(pieces.size)].lines(), inner)
-        if rng.below(4) == 0 { signature.push(" ") }
-      }
-
-      signed += signature
-      unsigned += signature.map(_ => "")
-    }
-
-    expect outcome(signed) == outcome(unsigned)
-  }
-}
-
-test "a signature may come straight after corners that are bars" {
-  expect loops_in(["|---|", "|---|", each("--", " --"), "Al"]) == 1
-}
-
-test "a -- with a bar at each end is a loop's, and doesn't begin a signature" {
-  expect_refused(["+-+", "| |", "+-+", "--", "|| Topology group ||"], :loose_end, 4, 1)
-  expect_refused(["|-|", "|-|", "--", "Al"], :loose_end, 2, 2)
-  expect_refused(["|-|", "|-|", " --", "Al"], :loose_end, 2, 2)
-}
-
-test "a bar in the words above a signature isn't a strand" {
-  expect loops_in(["+-+", "| |", "+-+", each("J|", "| Al |"), "--", "====="]) == 1
-}
-
-test "only two dashes, alone on their line, begin a signature" {
-  expect_refused(["+-+", "| |", "+-+", each("-", "---")], :loose_end, 4, 1)
-  expect_refused(["+-+", "| |", "+-+", "- -"], :empty_gap, 4, 2)
-  expect_refused(["+-+", "| |", "+-+", "-->"], :unknown_mark, 4, 3)
-  expect loops_in(["-- Al wrote:", "+-+", "| |", "+-+"]) == 1
-}
-
-test "a drawing below a signature is skipped with it" {
-  expect drawing.read("Hello\n--\n+-+\n| |\n+-+\n") fails BadDrawing.empty
-}
-
-test "the top or the bottom of a narrow loop doesn't begin a signature" {
-  (margin, narrow) = each(
-    ("", " --\n|  |\n --"),
-    ("", "--\n||\n--"),
-    ("", "--\n| |\n--"),
-    ("> > ", " --\n|  |\n --"),
-  )
-  expect loops_in(quoted_lines(narrow.lines(), margin)) == 1
-  both = quoted_lines("Two:\n\n+-+\n| |\n+-+\n\n{narrow}".lines(), margin)
-  expect loops_in(both + ["-- ", "Al", "====="]) == 2
-}
-
-test "a narrow loop is kept even if the drawing would join up without its last line" {
-  expect loops_in(["+------+", "| +--+ |", "| |  | |", "+-|  |-+"]) == 1
-  expect loops_in(["+------+", "| +--+ |", "| |  | |", "+-|  |-+", "   --"]) == 2
-}
-
-test "a broken narrow loop is refused, and not dropped as a signature" {
-  whole = "+-+\n| |\n+-+\n"
-  expect_refused([whole, " --", "|", " --"], :loose_end, 5, 3)
-  expect_refused([whole, " --", "|  |"], :loose_end, 6, 1)
-  expect_refused([whole, " --", "x  |", "|  |", " --"], :unknown_mark, 6, 1)
-  expect_refused([whole, " --", "|K1| unknot", " --"], :unknown_mark, 6, 2)
-  expect_refused([whole, " --", "", "|  |", " --"], :loose_end, 5, 2)
-  expect_refused([whole, " --", "--", "|    |", " ----"], :loose_end, 5, 2)
-}
-
 test "a letter in a drawing's first or last line leaves loose ends, unless its dashes are whole" {
   expect_refused(["+-+ A", "| |", "+-+"], :unknown_mark, 1, 5)
   expect_refused(["+-+", "| |", "+x+"], :loose_end, 2, 1)
@@ -305,40 +172,6 @@ test "a letter that's typed into a drawing never gives some other knot" (
       }
     }
   }
-}
-
-type Depth = Int where 0 <= it <= 3
-
-// Every margin is as wide, so the strands join up however they're quoted.
-test "a drawing is read just if each of its lines with a mark is quoted as deeply" (
-  size: TinySize,
-  seed: u64,
-  depth: Depth,
-  other_depth: Depth,
-) {
-  var rng = random.new(seed)
-  page = "{Grid.random(size, seed).drawn().trim_end()}\n\n{Grid.random(size, ~seed).drawn()}"
-  (margin, other_margin) = (">".repeat(depth).pad_end(4), ">".repeat(other_depth).pad_start(4))
-  lines = quoted_lines(page.lines(), margin)
-  for first in 1..lines.size {
-    for end in [first + 1, first + 1 + rng.below(lines.size - first), lines.size] {
-      var mail = copy lines
-      for row in first..end { mail[row] = "{other_margin}{lines[row][4..]}" }
-      marked = mail[first..end].find_where(line => not line[4..].is_blank())
-      if depth != other_depth and marked is some(offset) {
-        row = first + offset
-        column = mail[row].bytes.find_where(mark => "-|+".has(mark)) else panic("it has a mark")
-        expect outcome(mail).starts_with("{Point { row, column }}: the quoting differs")
-      } else {
-        expect outcome(mail) == outcome(lines)
-      }
-    }
-  }
-}
-
-test "only a stray character is reported ahead of a difference in quoting" {
-  expect_refused(["> +", "> -", ">", "  |"], :mixed_quoting, 4, 3)
-  expect_refused(["> +", "> -", ">", "  |", "> |*"], :unknown_mark, 5, 4)
 }
 
 // Puts a note after each of the lines that are wanted. This also returns where the first note is.

@@ -42,6 +42,14 @@ pub fn Sample.code(self) -> Code { code_of(@drawn()) }
 
 pub fn code_of(text: Str) -> Code { trace.follow_loops(drawing.read(text)).code }
 
+pub fn loops_in(lines: [Str]) -> Int { code_of(lines.join("\n")).loops.size }
+
+// Returns the code and where its loops start, or else the error.
+pub fn outcome(lines: [Str]) -> Text {
+  tracing = trace.follow_loops(drawing.read(lines.join("\n"))) catch e { return "{e}" }
+  "{written(tracing.code)} from {tracing.starts}"
+}
+
 // The line and the column count from 1, as they do in messages.
 pub fn expect_refused(lines: [Str], fault: Fault, line: Int, column: Int) {
   _ = drawing.read(lines.join("\n")) catch e {
