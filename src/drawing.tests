@@ -147,6 +147,7 @@ test "other characters are refused" {
   expect_refused(["+-+", "|\t|", "+-+"], :tab, 2, 2)
 }
 
+// The * needs its dash. A line with no dash, bar or plus is words, and would be skipped.
 test "a stray character is reported before a bad corner, and that before a loose end" {
   expect_refused(["-", "", "+", "", "*-"], :unknown_mark, 5, 1)
   expect_refused(["-", "", "+"], :bad_corner, 3, 1)
@@ -157,6 +158,7 @@ test "a stray dash beside a corner is the fault, though the two could be the end
   expect_refused(["- --+", "  | |", "  +-+"], :loose_end, 1, 1)
 }
 
+// The dash keeps this line from being skipped as words.
 test "a column counts characters, and not bytes" {
   expect_refused(["\u{feff}\u{a0}\u{a0}*-"], :unknown_mark, 1, 3)
 }

@@ -333,6 +333,8 @@ test "a bad drawing exits with 1, and says where it's wrong" with scenarios {
       == refused(1, "open: line 1, column 3: the strand stops here, and nothing carries it on")
     expect run_command("compare trefoil open") == run_command("show open")
     expect run_command("jones open") == run_command("show open")
+
+    // The dash keeps this line from being skipped as words.
     write_file("binary", [u8(' '), 0xff, '-'])
     expect run_command("show binary")
       == refused(1, "binary: line 1, column 2: a drawing can only have -, |, + and spaces")
