@@ -372,6 +372,15 @@ test "show skips the words of a mail, and counts lines from its top" with scenar
   })
 }
 
+const saved_mail: [u8] = embed "../drawings/saved-mail.txt"
+
+test "the mail that README.md shows is read as the trefoil that it quotes" with scenarios {
+  with_samples(() => {
+    write_file("mail.txt", saved_mail)
+    expect run_command("jones mail.txt") == run_command("jones trefoil")
+  })
+}
+
 test "jones skips words in any alphabet, right next to the drawing" with scenarios {
   with_samples(() => {
     mail = "My figure-eight:\n{Sample.figure_eight.drawn()}\tIs it 4_1?\nСпасибо\n2027\n"
