@@ -34,7 +34,7 @@ fn Page.read(text: Str) -> Page {
     (margin, rest) = split_margin(line)
     var marks = List<Mark>()
     marks.reserve(line.size)
-    marks.grow_by(margin.width, :space)
+    for _ in 0..margin.width { marks.push(:space) }
     for character in rest.chars { marks.push(Mark.of(character)) }
     rows.push(marks)
     depths.push(margin.depth)
